@@ -1,0 +1,114 @@
+// Resolves an address as it's written to a form that has one spelling, so that addresses can be
+// compared.
+import ./parts { Parts }
+import ./url_parser { UrlParser }
+
+// An origin and then the segments of a path. https://example.com/docs/ is
+// ["https://example.com", "docs", ""].
+pub type Page = List<Text>
+
+pub data Address { page: Page, query: Text? = none, fragment: Text? = none }
+
+pub type AddressError =
+  | blank
+  | dropped(Char)
+  | rejected(reason: Text)
+  | misread(Char)  // Browsers and urllib.parse disagree about what it means.
+  | bad_escape
+  | not_web
+  | bad_host
+  | relative
+
+// Reads an address that has a scheme and a host.
+pub fn read_full(text: Str) -> Address {
+  written = checked_parts(text)
+  (some(scheme), some(authority)) =
+    (written.scheme, written.authority) else fail AddressError.not_web
+  located(origin(scheme, authority), "/", written)
+}
+
+// Reads a full address, or a path from the root of `site`.
+pub fn read_on_site(text: Str, site: Page) -> Address {
+  written = checked_parts(text)
+  if written.scheme is none and not text.starts_with("/") { fail AddressError.relative }
+  resolved(written, site)
+}
+
+// Reads an address as a browser that's at `base` would.
+pub fn read_relative(text: Str, base: Page) -> Address { resolved(checked_parts(text), base) }
+
+pub fn page_text(page: [Text]) -> Text { page.join("/") }
+
+pub fn Address.text(self) -> Text {
+  Parts {
+    scheme: none,
+    authority: none,
+    path: page_text(@page),
+    query: @query,
+    fragment: @fragment,
+  }.joined()
+}
+
+fn checked_parts(text: Str) -> Parts {
+  if text.is_empty() { fail AddressError.blank }
+  written = parts.split(text) catch e {
+    fail match e {
+      :dropped(char) => AddressError.dropped(char)
+      :rejected(reason) => AddressError.rejected(reason)
+    }
+  }
+
+  for char in text.chars {
+    if char.is_unsafe_to_print() { fail AddressError.misread(char) }
+  }
+
+  if text.ends_with(" ") { fail AddressError.misread(' ') }
+  if written.path.has('\\') { fail AddressError.misread('\\') }
+  if written.path.bytes.percent_decode() is none { fail AddressError.bad_escape }
+  written
+}
+
+fn resolved(written: Parts, base: Page) -> Address {
+  if written.authority is some(authority) {
+    scheme = written.scheme else base[0].cut(':').0
+    return located(origin(scheme, authority), "/", written)
+  }
+
+  if written.scheme is not none { fail AddressError.not_web }
+  located(base[0], "/" + page_text(base[1..]), written)
+}
+
+fn located(origin: Str, base_path: Str, written: Parts) -> Address {
+  var page: Page = [origin]
+  for segment in UrlParser.resolve(base_path, written.path)[1..].split('/') { page.push(segment) }
+  Address { page, query: written.query, fragment: written.fragment }
+}
+
+table Scheme | default_port: u16 {
+  http       | 80
+  https      | 443
+}
+
+const host_name_chars = ascii_set("abcdefghijklmnopqrstuvwxyz0123456789-._")
+
+fn origin(written_scheme: Str, authority: Str) -> Text {
+  scheme = Scheme.from_name(written_scheme.lower_ascii()) else fail AddressError.not_web
+  host = UrlParser.host(authority) catch e { fail AddressError.rejected(e.reason) }
+  is_ipv6 = host.name.has(':')
+  is_name = not host.name.is_empty() and host.name.bytes.all(byte => host_name_chars.has(byte))
+  if not is_ipv6 and not is_name { fail AddressError.bad_host }
+
+  // urllib.parse skips a user name, and anything around an IPv6 address's brackets.
+  name = if is_ipv6 { "[{host.name}]" } else { host.name }
+  lowered = authority.lower_ascii()
+  if lowered.has('@') or not (lowered == name or lowered.starts_with("{name}:")) {
+    fail AddressError.bad_host
+  }
+
+  port = host.port else scheme.default_port
+  if port == scheme.default_port {
+    "{scheme.name}://{name}"
+  } else {
+    "{scheme.name}://{name}:{port}"
+  }
+}

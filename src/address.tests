@@ -1,0 +1,106 @@
+fn resolve(text: Str, base: Str = "https://example.com/a/b") -> Text {
+  read_relative(text, read_full(base).page).text()
+}
+
+test "a page is its origin and its segments" {
+  expect read_full("https://example.com/docs/?a#b")
+    == Address { page: ["https://example.com", "docs", ""], query: "a", fragment: "b" }
+}
+
+test "the examples of RFC 3986, 5.4" {
+  for (reference, expected) in [
+    ("g", "/b/c/g"),
+    ("./g", "/b/c/g"),
+    ("g/", "/b/c/g/"),
+    ("/g", "/g"),
+    ("?y", "/b/c/d;p?y"),
+    ("g?y#s", "/b/c/g?y#s"),
+    (";x", "/b/c/;x"),
+    (".", "/b/c/"),
+    ("..", "/b/"),
+    ("../..", "/"),
+    ("../../../g", "/g"),
+    ("/./g", "/g"),
+    ("g..", "/b/c/g.."),
+    ("g;x=1/../y", "/b/c/y"),
+    ("g?y/../x", "/b/c/g?y/../x"),
+  ] {
+    expect resolve(reference, "http://a/b/c/d;p") == "http://a{expected}"
+  }
+
+  expect resolve("//g", "http://a/b/c/d;p") == "http://g/"
+}
+
+test "what urljoin would drop is kept" {
+  expect resolve("c;") == "https://example.com/a/c;"
+  expect resolve("c//d") == "https://example.com/a/c//d"
+  expect resolve("c", "https://example.com//a//b") == "https://example.com//a//c"
+  expect resolve("/c?#") == "https://example.com/c?#"
+}
+
+test "each address has one spelling" {
+  expect resolve("HTTPS://Example.COM:443") == "https://example.com/"
+  expect resolve("http://example.com:443/x/../y") == "http://example.com:443/y"
+  expect resolve("http://[::A]:80/") == "http://[::a]/"
+  expect resolve("/café au lait") == "https://example.com/caf%C3%A9%20au%20lait"
+  expect resolve("/caf%c3%a9/%7Ejo/%2e%2E/%41%2f%ff") == "https://example.com/caf%C3%A9/A%2F%FF"
+  expect resolve("%61:b") == "https://example.com/a/a:b"
+}
+
+test "a query and a fragment are left as they're written" {
+  expect resolve("/?é=%7e &%\\#É%") == "https://example.com/?é=%7e &%\\#É%"
+}
+
+test "an address that could be read in two ways is refused" {
+  expect resolve("") fails AddressError.blank
+  expect resolve("/a\tb") fails AddressError.dropped('\t')
+  expect resolve("/a ") fails AddressError.misread(' ')
+  expect resolve("/a\x00") fails AddressError.misread('\x00')
+  expect resolve("/\\example.org") fails AddressError.misread('\\')
+  expect resolve(each("/100%", "/%4", "/%%34%31")) fails AddressError.bad_escape
+}
+
+test "only a plain web host is accepted" {
+  expect resolve(each("mailto:a@b", "ftp://b/", "https:a")) fails AddressError.not_web
+  expect resolve(
+    each("//a@a/", "//a:1@a/", "//x[::1]/", "//[::1]x/", "//:80/", "//é/", "//a b/")
+  ) fails AddressError.bad_host
+  expect resolve(each("//a:x/", "//a:65536/", "//[a]/")) fails AddressError.rejected(_)
+}
+
+test "only a redirect's target can be relative" {
+  site = read_full("https://example.com").page
+  expect read_on_site("/a", site).text() == "https://example.com/a"
+  expect read_on_site(each("example.com/a", "?a"), site) fails AddressError.relative
+  expect read_full("/a") fails AddressError.not_web
+}
+
+table Segment | text: Str {
+  name        | "a"
+  empty       | ""
+  here        | "."
+  up          | ".."
+  semicolon   | ";"
+  dots_and_it | "..;"
+}
+
+// RFC 3986, 5.2.4, on a path's segments.
+fn without_dots(segments: [Segment]) -> List<Segment> {
+  var kept = List<Segment>()
+  for segment in segments {
+    if segment == :up { _ = kept.pop() } else if segment != :here { kept.push(segment) }
+  }
+
+  if segments.last() is some(:up | :here) { kept.push(:empty) }
+  kept
+}
+
+fn path_of(segments: [Segment]) -> Text { segments.map(segment => segment.text).join("/") }
+
+test "paths resolve as RFC 3986 says" (folders: List<Segment>, path: List<Segment>, last: Segment) {
+  segments = path + [last]
+  expected = "http://a/" + path_of(without_dots(folders + segments))
+  base = "http://a/" + path_of(folders + [Segment.name])
+  expect resolve("./" + path_of(segments), base) == expected
+  expect resolve("http://a/" + path_of(folders + segments)) == expected
+}
