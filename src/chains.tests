@@ -1,0 +1,57 @@
+import ./helpers { at, rules_of }
+import ./model { Redirect, Spot }
+
+fn fate_of(lines: [Text], start: Str) -> Fate { follow(rules_of(lines), at(start).page) }
+
+test "a chain is followed through exact and prefix rules" {
+  lines: List<Text> = ["/a /blog/a", "/blog/* /news/*", "/news/a /story"]
+  expect fate_of(lines, "/a") == :ends(at("/story"), 3)
+  expect fate_of(lines, "/blog/b") == :ends(at("/news/b"), 1)
+  expect fate_of(lines, "/story") == :ends(at("/story"), 0)
+}
+
+test "the last query and the last fragment of a chain win" {
+  expect fate_of(["/a /b?1#1", "/b /c?2", "/c /d"], "/a") == :ends(at("/d?2#1"), 3)
+}
+
+test "a loop is the same wherever it's entered" {
+  lines: List<Text> = ["/in /c", "/a /b", "/c /a", "/b /c"]
+  expect fate_of(lines, each("/in", "/a", "/b", "/c"))
+    == :loops(Loop { lines: [2, 4, 3], grows: false })
+}
+
+test "a rule that only adds a query or a fragment loops" {
+  expect fate_of([each("/a /a?q", "/a /a#f")], "/a") == :loops(Loop { lines: [1], grows: false })
+}
+
+test "a loop that never repeats an address is found" {
+  expect fate_of(["/a/* /a/b/*"], "/a/x") == :loops(Loop { lines: [1], grows: true })
+  expect fate_of(["/a/* /b/c/d/*", "/b/c/* /a/*"], "/a/")
+    == :loops(Loop { lines: [1, 2], grows: true })
+}
+
+test "using a rule again isn't a loop" {
+  expect fate_of(["/a/* /*"], "/a".repeat(50) + "/x") == :ends(at("/x"), 50)
+  expect fate_of(["/a/* /a/b/*", "/a/b/b/b/b/x /out"], "/a/x") == :ends(at("/out"), 5)
+}
+
+test "a chain may be far longer than the list of rules" {
+  var lines: List<Text> = ["/0/* /*"]
+  for n in 1..=10 { lines.push("/{n}/* /{n - 1}/{n - 1}/*") }
+  expect fate_of(lines, "/10/x") == :ends(at("/x"), 2047)
+}
+
+test "chains end where the model's do" (redirects: List<Redirect>, starts: List<Spot>) {
+  all = rules_of(redirects.map(redirect => "{redirect.source()} {redirect.target()}"))
+  for start in starts {
+    path = start.path()
+    expected = model.browse(redirects, path, "?mine", "#mine")
+    match follow(all, at(path).page) {
+      :loops(_) => expect expected is none
+      :ends(target, hops) => {
+        address = redirected(at("{path}?mine#mine"), target).text()
+        expect expected == model.Landing { address, hops }
+      }
+    }
+  }
+}
