@@ -19,6 +19,30 @@ pub type AddressError =
   | bad_host
   | relative
 
+// Finishes a sentence that starts by naming the address.
+pub fn AddressError.complaint(self) -> Text {
+  match self {
+    :blank => "is blank"
+    :dropped(char) => "has {char_name(char)} that urllib.parse would silently drop"
+    :rejected(reason) => "is rejected by urllib.parse: {reason}"
+    :misread(char) => "has {char_name(char)} that a browser would drop or change"
+    :bad_escape => "has a % without two hex digits after it. For a % itself, write %25"
+    :not_web => "doesn't start with http:// or https://"
+    :bad_host => "needs a plain ASCII host name or an IP address, with no user name"
+    :relative => "has to start with /, http:// or https://"
+  }
+}
+
+fn char_name(char: Char) -> Text {
+  match char {
+    '\t' => "a tab"
+    '\n' | '\r' => "a line break"
+    ' ' => "a space"
+    '!'..='~' => "a {char}"
+    else => "a character U+{Int(char).hex(4).upper_ascii()}"
+  }
+}
+
 // Reads an address that has a scheme and a host.
 pub fn read_full(text: Str) -> Address {
   written = checked_parts(text)

@@ -1,0 +1,75 @@
+const site: Page = ["https://a.test", ""]
+
+fn rules_from(rows: Str) -> List<Rule> { read_rules("from,to\n{rows}", site) }
+
+fn mistakes_in(text: Str) -> List<Text> {
+  _ = read_rules(text, site) catch e { return e.all.map(each => "{each.line}: {each.message}") }
+  []
+}
+
+fn mistake_in(row: Str) -> Text { mistakes_in("from,to\n{row}").join("\n") }
+
+test "exact and prefix rules are read" {
+  [exact, to_page, to_prefix] = rules_from("/a/b,c?q\n\n/a/*,/b/\nhttp://b.test/*,/x/*#f\n")[..]
+    else panic("there are three rules")
+  expect exact.from == Pattern { page: ["https://a.test", "a", "b"], is_prefix: false }
+  expect exact.to.text() == "https://a.test/a/c?q" and not exact.keeps_rest
+  expect to_page.from == Pattern { page: ["https://a.test", "a"], is_prefix: true }
+  expect to_page.to.text() == "https://a.test/b/" and not to_page.keeps_rest
+  expect to_prefix.from == Pattern { page: ["http://b.test"], is_prefix: true }
+  expect to_prefix.to.text() == "http://b.test/x#f" and to_prefix.keeps_rest
+  expect [exact.line, to_page.line, to_prefix.line] == [2, 4, 5]
+}
+
+test "a spreadsheet's file is read" {
+  expect read_rules("\u{feff}From,To\r\n\"/a,b\",/c\r\n", site)[0].from.page[1] == "a,b"
+}
+
+test "every mistake is listed with its line" {
+  expect mistakes_in("from,to\n/a, /b\n/ok,/b\n\"/c\nd\",/e\n/f\t,/g\n/h\n") == [
+    `2: "to" has a space that urllib.parse would silently drop`,
+    `4: "from" has a line break that urllib.parse would silently drop`,
+    `6: "from" has a tab that urllib.parse would silently drop`,
+    "7: {csv.ErrorKind.wrong_cell_count.message()}",
+  ]
+}
+
+test "a file with other columns is refused, since they might change what a rule means" {
+  expect mistakes_in(each("", "/a,/b", "to,from", "from,to,type"))
+    == ["1: the first line has to be from,to"]
+}
+
+test "a rule that can't be followed as it's written is refused" {
+  expect mistake_in("/a,") == `2: "to" is blank`
+  expect mistake_in("a,/b") == `2: "from" has to start with /, http:// or https://`
+  expect mistake_in("/a,/b\x01")
+    == `2: "to" has a character U+0001 that a browser would drop or change`
+  expect mistake_in(each("/a?id=3,/b", "/a#f,/b"))
+    == `2: "from" has a query or a fragment, but rules only match paths`
+  expect mistake_in("/a,/b/*") == `2: "to" ends in /*, but "from" doesn't`
+  expect mistake_in(each("/a*,/b", "/*/a,/b", "/a/*,/b/*.html"))
+    == "2: a * has to follow a / and end the path. For a star itself, write %2A"
+}
+
+test "a list has an address on each line" {
+  expect read_pages("\u{feff}/a?q#f\r\n\n \nhttps://b.test\n", site)
+    == [["https://a.test", "a"], ["https://b.test", ""]]
+}
+
+test "a list's mistakes are listed" {
+  expect read_pages("/a\r/b\n/ok\n/c/*", site) fails Mistakes {
+    all: [
+      Mistake {
+        line: 1,
+        message: "the address has a line break that urllib.parse would silently drop",
+      },
+      Mistake { line: 3, message: "only a rule can have a *. For a star itself, write %2A" },
+    ],
+  }
+}
+
+test "a damaged file is read or refused, and never panics" (position: u16, char: Char?) {
+  text = "from,to\nhttp://[::1]:8/a%20/*,../b/*?q#f\n\"/c\",//d.test\n"
+  cut = Int(position) % text.size
+  _ = mistakes_in(if char is some(new) { "{text[..cut]}{new}{text[cut..]}" } else { text[..cut] })
+}
