@@ -62,7 +62,7 @@ pub fn Rules.winner(self, page: [Text]) -> read Rule? {
   }
 
   for size in reverse 0..min(page.size, @depth + 1) {
-    if @by_pattern.get(Pattern { page: page[..size], is_prefix: true }) is some(rule) {
+    if @by_pattern.get(Pattern { page: copy page[..size], is_prefix: true }) is some(rule) {
       return rule
     }
   }
