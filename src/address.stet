@@ -63,6 +63,12 @@ pub fn read_relative(text: Str, base: Page) -> Address { resolved(checked_parts(
 
 pub fn page_text(page: [Text]) -> Text { page.join("/") }
 
+// Returns the page's host, without its scheme or port.
+pub fn host(page: [Text]) -> Text {
+  authority = page[0].cut_text("://").1 else panic("a page starts with its origin")
+  if authority.ends_with("]") { authority } else { authority.cut_last(':').0 }
+}
+
 pub fn Address.text(self) -> Text {
   Parts {
     scheme: none,

@@ -104,3 +104,8 @@ test "paths resolve as RFC 3986 says" (folders: List<Segment>, path: List<Segmen
   expect resolve("./" + path_of(segments), base) == expected
   expect resolve("http://a/" + path_of(folders + segments)) == expected
 }
+
+test "a host has no scheme or port" {
+  expect host(read_full(each("http://a.test/b:c", "https://a.test:8")).page) == "a.test"
+  expect host(read_full(each("http://[::1]", "http://[::1]:8")).page) == "[::1]"
+}

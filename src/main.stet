@@ -1,22 +1,26 @@
-// flatten-redirects --site URL [--old FILE] RULES
+// flatten-redirects --site URL [--old FILE] RULES LIVE
 //
-// Prints a single-hop redirect for every listed old address.
+// Prints a single-hop redirect for every listed old address, and a report on standard error.
 import cli
 import io
 import system
 import ./address { Page }
 import ./flatten
 import ./inputs { Mistakes }
+import ./report { Report }
 import ./rules { Rules }
 
 // Collapses chains of redirects into single hops.
 data Options {
   rules: cli.File,  // a CSV file with the columns from,to. End a path with /* for a prefix
+  live: cli.File,   // the pages that exist, one on each line
   site: Text,       // the site that paths belong to, such as https://example.com
   old: cli.File?,   // more old addresses to flatten, one on each line
 }
 
-Options is cli.Cli { rules as "RULES", site as "--site URL", old as "--old FILE" }
+Options is cli.Cli {
+  rules as "RULES", live as "LIVE", site as "--site URL", old as "--old FILE"
+}
 
 type BadInput { messages: List<Text> }
 
@@ -38,20 +42,24 @@ fn read_file<T: Owned>(file: cli.File, parse: fn(Str) -> T fails Mistakes) -> T 
 
 fn run(options: Options) -> u8 {
   site = read_site(options.site)
-  var rules = Rules.new()
-  for rule in read_file(options.rules, text => inputs.read_rules(text, site)) { rules.add(rule) }
+  written = read_file(options.rules, text => inputs.read_rules(text, site))
+  live = read_file(options.live, text => inputs.read_pages(text, site))
   others = if options.old is some(file) {
     read_file(file, text => inputs.read_pages(text, site))
   } else {
     List<Page>()
   }
 
+  var rules = Rules.new()
+  for rule in written { rules.add(rule) }
   outcomes = flatten.outcomes(rules, flatten.old_pages(rules, others))
   io.write_stdout(flatten.as_csv(flatten.redirects(outcomes))) catch e {
     return io.report(3, "flatten-redirects: the output is incomplete: {e}")
   }
 
-  0
+  found = Report.new(site, written, rules, live, outcomes)
+  io.print_error(found.text)
+  if found.is_broken { 1 } else { 0 }
 }
 
 fn main() -> u8 {

@@ -1,11 +1,12 @@
 // These tests run the real main, with the real urllib.parse, on a simulated machine.
 import server/scenarios { CommandResult, run_command, start_command, write_file }
 
-const arguments = "--site https://a.test --old old rules"
+const arguments = "--site https://a.test --old old rules live"
 
-fn flattened(rules: Str, old_addresses: Str = "") -> CommandResult {
+fn flattened(rules: Str, old_addresses: Str = "", live: Str = "") -> CommandResult {
   write_file("rules", "from,to\n{rules}")
   write_file("old", old_addresses)
+  write_file("live", live)
   run_command(arguments)
 }
 
@@ -46,6 +47,73 @@ test "flattening the output changes nothing" with scenarios {
   })
 }
 
+test "a sound map exits with 0" with scenarios {
+  with_tool(() => {
+    result = flattened("/a,/b\n/b,/c#top\n", old_addresses: "/c", live: "/c")
+    expect result.exit_code == 0
+    expect result.stderr == "3 old addresses, 2 redirects (1 shortened), 0 loops, 0 dead ends\n"
+    expect flattened("").exit_code == 0
+  })
+}
+
+test "each loop is reported once, with the addresses that it catches" with scenarios {
+  with_tool(() => {
+    result = flattened("/in,/b\n/a,/b\n/b,/a\n/docs/*,v2/*\n", old_addresses: "/docs/x")
+    expect result.exit_code == 1
+    expect result.stderr == """
+      loop: these rules go around forever
+        line 3: /a -> /b
+        line 4: /b -> /a
+        catches /in
+        catches /a
+        catches /b
+      loop: these rules make an address longer forever
+        line 5: /docs/* -> /docs/v2/*
+        catches /docs/
+        catches /docs/x
+        catches /docs/*
+      5 old addresses, 0 redirects (0 shortened), 2 loops, 0 dead ends
+      Addresses that weren't listed still need your prefix rules.
+
+      """
+  })
+}
+
+test "a chain that ends at a missing page of the site is a dead end" with scenarios {
+  with_tool(() => {
+    result = flattened(
+      "/a,/b\n/b,/gone#top\n/c,http://a.test/here\n/d,//shop.test/x\n/e,//other.test/\n/f,/here\n"
+        + "//former.test/a,/b\n",
+      old_addresses: "/forgotten",
+      live: "/here\nhttps://shop.test/",
+    )
+    expect result.exit_code == 1
+    expect result.stderr == """
+      dead end: /gone isn't live, and no rule redirects it
+        reached from /a
+        reached from /b
+      dead end: http://a.test/here isn't live, and no rule redirects it
+        reached from /c
+      dead end: https://shop.test/x isn't live, and no rule redirects it
+        reached from /d
+      dead end: https://former.test/b isn't live, and no rule redirects it
+        reached from https://former.test/a
+      dead end: /forgotten isn't live, and no rule redirects it
+      8 old addresses, 7 redirects (1 shortened), 0 loops, 5 dead ends
+      Not checked: 1 address ends on another site.
+
+      """
+  })
+}
+
+test "an exact rule for a prefix's own address doesn't hide what the prefix does" with scenarios {
+  with_tool(() => {
+    expect flattened("/a/,/\n/a/*,/b/*\n/b/*,/a/*\n", live: "/").stderr.contains("catches /a/*")
+    expect flattened("/a/,/\n/a/*,/gone\n", live: "/").stderr.contains("reached from /a/*")
+    expect flattened("/a/,/\n/a/*,/b/*\n", live: "/").exit_code == 0
+  })
+}
+
 fn refusal(message: Str) -> CommandResult {
   CommandResult { exit_code: 2, stderr: "flatten-redirects: {message}\n" }
 }
@@ -56,11 +124,11 @@ test "nothing is flattened if an input has a mistake" with scenarios {
       == refusal(`rules:3: "to" has a tab that urllib.parse would silently drop`)
     expect flattened("/a,/b\n", "a")
       == refusal("old:1: the address has to start with /, http:// or https://")
-    expect run_command("--site https://a.test nothing")
+    expect run_command("--site https://a.test nothing live")
       == refusal("nothing: no such file or folder")
-    expect run_command("--site a.test rules")
+    expect run_command("--site a.test rules live")
       == refusal("--site doesn't start with http:// or https://")
-    expect run_command("--site https://a.test/blog rules")
+    expect run_command("--site https://a.test/blog rules live")
       == refusal("--site can't have a path, a query or a fragment")
   })
 }

@@ -1,0 +1,55 @@
+// Finds what's wrong with a redirect map.
+import ./address { Page }
+import ./chains { Loop }
+import ./flatten { Outcome }
+import ./rules { Rules }
+
+// Returns the addresses that each loop catches.
+pub fn loops(outcomes: [Outcome]) -> Map<Loop, List<Page>> {
+  var caught = Map<Loop, List<Page>>()
+  for outcome in outcomes {
+    if outcome.fate is :loops(found) { caught.get_or_insert(found, []).push(outcome.page) }
+  }
+
+  caught
+}
+
+// What's known about which pages exist.
+pub data Site { live: Set<Page>, hosts: Set<Text> }
+
+// A host is the site's own if it has a live page or a rule. Nothing is known about the others.
+pub fn Site.new(home: Page, live: [Page], rules: Rules) -> Site {
+  var hosts = Set.of(live.map(page => address.host(page)))
+  hosts.add(address.host(home))
+  for pattern, _ in rules.by_pattern { hosts.add(address.host(pattern.page)) }
+  Site { live: Set.of(live), hosts }
+}
+
+pub fn Site.owns(self, page: Page) -> Bool { @hosts.has(address.host(page)) }
+
+// Returns the addresses that end at each missing page.
+pub fn dead_ends(outcomes: [Outcome], site: Site) -> Map<Page, List<Page>> {
+  var stranded = Map<Page, List<Page>>()
+  for outcome in outcomes {
+    if outcome.fate is :ends(target, _)
+        and site.owns(target.page)
+        and not site.live.has(target.page) {
+      stranded.get_or_insert(target.page, []).push(outcome.page)
+    }
+  }
+
+  stranded
+}
+
+// Follows the addresses under each prefix that nobody listed, so that an exact rule for the
+// prefix's own address can't hide a loop or a dead end. A page named * stands for them, since no
+// input can name one. If it's still there at the end, each address has its own end, and nothing can
+// be said.
+pub fn unlisted_outcomes(rules: Rules) -> List<Outcome> {
+  stand_ins = rules.by_pattern.filter_map((pattern, _) => {
+    if pattern.is_prefix { some(pattern.page + ["*"]) } else { none }
+  })
+
+  flatten.outcomes(rules, stand_ins)
+    .filter(outcome => not (outcome.fate is :ends(target, _) and target.page.last() == "*"))
+}
