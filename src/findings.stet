@@ -2,7 +2,7 @@
 import ./address { Page }
 import ./chains { Loop }
 import ./flatten { Outcome }
-import ./rules { Rules }
+import ./rules { Rule, Rules }
 
 // Returns the addresses that each loop catches.
 pub fn loops(outcomes: [Outcome]) -> Map<Loop, List<Page>> {
@@ -52,4 +52,19 @@ pub fn unlisted_outcomes(rules: Rules) -> List<Outcome> {
 
   flatten.outcomes(rules, stand_ins)
     .filter(outcome => not (outcome.fate is :ends(target, _) and target.page.last() == "*"))
+}
+
+pub fn query_losers(rules: Rules) -> List<Rule> {
+  rules.by_pattern.values().filter(rule => rule.loses_query())
+}
+
+pub data Overruled { loser: Rule, winner: Rule }
+
+// Returns the rules that never apply, because an earlier one sends the same addresses elsewhere.
+pub fn overruled(written: [Rule], rules: Rules) -> List<Overruled> {
+  written
+    .map(loser => Overruled { loser, winner: rules.by_pattern[loser.from] })
+    .filter(
+      pair => pair.loser.to != pair.winner.to or pair.loser.keeps_rest != pair.winner.keeps_rest
+    )
 }

@@ -114,6 +114,38 @@ test "an exact rule for a prefix's own address doesn't hide what the prefix does
   })
 }
 
+test "a rule that loses the visitor's query is reported, and its effect is kept" with scenarios {
+  with_tool(() => {
+    result = flattened("/a,/b\n/b,/c?from=b\n/c,/end\n/d,/end?\n", live: "/end")
+    expect result.exit_code == 0
+    expect short(result.stdout) == "from,to\n/a,/end?from=b\n/b,/end?from=b\n/c,/end\n/d,/end?\n"
+    expect result.stderr == """
+      lost query: this rule replaces the visitor's query
+        line 3: /b -> /c?from=b
+      lost query: this rule discards the visitor's query
+        line 5: /d -> /end?
+      4 old addresses, 4 redirects (2 shortened), 0 loops, 0 dead ends
+
+      """
+  })
+}
+
+test "conflicting rules and hidden pages are reported" with scenarios {
+  with_tool(() => {
+    result = flattened("/a,/b\n/a,/b\n/%61,https://a.test//c\n", live: "/a\n/b")
+    expect result.exit_code == 0 and short(result.stdout) == "from,to\n/a,/b\n"
+    expect result.stderr == """
+      conflict: only the first of these rules applies
+        line 2: /a -> /b
+        line 4: /a -> https://a.test//c
+      hidden page: /a is live, but this rule redirects it
+        line 2: /a -> /b
+      1 old address, 1 redirect (0 shortened), 0 loops, 0 dead ends
+
+      """
+  })
+}
+
 fn refusal(message: Str) -> CommandResult {
   CommandResult { exit_code: 2, stderr: "flatten-redirects: {message}\n" }
 }

@@ -1,5 +1,6 @@
 // Writes the findings for a person to read.
 import ./address { Address, Page }
+import ./chains { Loop }
 import ./findings { Site }
 import ./flatten { Outcome }
 import ./rules { Rule, Rules }
@@ -24,26 +25,9 @@ pub fn Report.new(
   by_line = Map.of(written, rule => (rule.line, rule))
 
   var out = Writer { home }
-  for found, caught in loops {
-    out.line(
-      if found.grows {
-        "loop: these rules make an address longer forever"
-      } else {
-        "loop: these rules go around forever"
-      }
-    )
-
-    for line in found.lines { out.line("  {out.rule(by_line[line])}") }
-    for page in caught { out.line("  catches {out.page(page)}") }
-  }
-
-  for end, stranded in dead_ends {
-    out.line("dead end: {out.page(end)} isn't live, and no rule redirects it")
-    for page in stranded {
-      if page != end { out.line("  reached from {out.page(page)}") }
-    }
-  }
-
+  for found, caught in loops { out.loop_found(found, caught, by_line) }
+  for end, stranded in dead_ends { out.dead_end(end, stranded) }
+  out.warnings(written, rules, site)
   out.line(summary(listed, loops.size, dead_ends.size))
   for caveat in caveats(listed, rules, site) { out.line(caveat) }
   Report { text: out.lines.join("\n"), is_broken: not loops.is_empty() or not dead_ends.is_empty() }
@@ -80,6 +64,48 @@ fn caveats(listed: [Outcome], rules: Rules, site: Site) -> List<Text> {
 type Writer { home: Page, lines: List<Text> = [] }
 
 fn Writer.line(edit self, take text: Text) { @lines.push(text) }
+
+fn Writer.loop_found(edit self, found: Loop, caught: [Page], by_line: Map<Int, Rule>) {
+  @line(
+    if found.grows {
+      "loop: these rules make an address longer forever"
+    } else {
+      "loop: these rules go around forever"
+    }
+  )
+
+  for line in found.lines { @line("  {@rule(by_line[line])}") }
+  for page in caught { @line("  catches {@page(page)}") }
+}
+
+fn Writer.dead_end(edit self, end: Page, stranded: [Page]) {
+  @line("dead end: {@page(end)} isn't live, and no rule redirects it")
+  for page in stranded {
+    if page != end { @line("  reached from {@page(page)}") }
+  }
+}
+
+// Each of these may be what the rule's author meant.
+fn Writer.warnings(edit self, written: [Rule], rules: Rules, site: Site) {
+  for rule in findings.query_losers(rules) {
+    verb = if rule.to.query == "" { "discards" } else { "replaces" }
+    @line("lost query: this rule {verb} the visitor's query")
+    @line("  {@rule(rule)}")
+  }
+
+  for pair in findings.overruled(written, rules) {
+    @line("conflict: only the first of these rules applies")
+    @line("  {@rule(pair.winner)}")
+    @line("  {@rule(pair.loser)}")
+  }
+
+  for page in site.live {
+    if rules.winner(page) is some(rule) {
+      @line("hidden page: {@page(page)} is live, but this rule redirects it")
+      @line("  {@rule(rule)}")
+    }
+  }
+}
 
 // Leaves off the site's origin, unless what's left would look like a host.
 fn Writer.address(self, shown: Address) -> Text {
