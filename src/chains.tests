@@ -1,7 +1,11 @@
 import ./helpers { at, rules_of }
 import ./model { Redirect, Spot }
 
-fn fate_of(lines: [Text], start: Str) -> Fate { follow(rules_of(lines), at(start).page) }
+fn fate_of(lines: [Text], start: Str) -> Fate {
+  follow_all(rules_of(lines), [at(start).page])[0].fate
+}
+
+fn looping(lines: List<Int>, grows: Bool) -> Fate { :loops(Frozen.of(Loop { lines, grows })) }
 
 test "a chain is followed through exact and prefix rules" {
   lines: List<Text> = ["/a /blog/a", "/blog/* /news/*", "/news/a /story"]
@@ -16,18 +20,16 @@ test "the last query and the last fragment of a chain win" {
 
 test "a loop is the same wherever it's entered" {
   lines: List<Text> = ["/in /c", "/a /b", "/c /a", "/b /c"]
-  expect fate_of(lines, each("/in", "/a", "/b", "/c"))
-    == :loops(Loop { lines: [2, 4, 3], grows: false })
+  expect fate_of(lines, each("/in", "/a", "/b", "/c")) == looping([2, 4, 3], grows: false)
 }
 
 test "a rule that only adds a query or a fragment loops" {
-  expect fate_of([each("/a /a?q", "/a /a#f")], "/a") == :loops(Loop { lines: [1], grows: false })
+  expect fate_of([each("/a /a?q", "/a /a#f")], "/a") == looping([1], grows: false)
 }
 
 test "a loop that never repeats an address is found" {
-  expect fate_of(["/a/* /a/b/*"], "/a/x") == :loops(Loop { lines: [1], grows: true })
-  expect fate_of(["/a/* /b/c/d/*", "/b/c/* /a/*"], "/a/")
-    == :loops(Loop { lines: [1, 2], grows: true })
+  expect fate_of(["/a/* /a/b/*"], "/a/x") == looping([1], grows: true)
+  expect fate_of(["/a/* /b/c/d/*", "/b/c/* /a/*"], "/a/") == looping([1, 2], grows: true)
 }
 
 test "using a rule again isn't a loop" {
@@ -43,10 +45,11 @@ test "a chain may be far longer than the list of rules" {
 
 test "chains end where the model's do" (redirects: List<Redirect>, starts: List<Spot>) {
   all = rules_of(redirects.map(redirect => "{redirect.source()} {redirect.target()}"))
-  for start in starts {
-    path = start.path()
+  paths = starts.map(start => start.path())
+  for index, outcome in follow_all(all, paths.map(path => at(path).page)) {
+    path = paths[index]
     expected = model.browse(redirects, path, "?mine", "#mine")
-    match follow(all, at(path).page) {
+    match outcome.fate {
       :loops(_) => expect expected is none
       :ends(target, hops) => {
         address = redirected(at("{path}?mine#mine"), target).text()

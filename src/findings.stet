@@ -1,12 +1,11 @@
 // Finds what's wrong with a redirect map.
 import ./address { Page }
-import ./chains { Loop }
-import ./flatten { Outcome }
+import ./chains { Loop, Outcome }
 import ./rules { Rule, Rules }
 
 // Returns the addresses that each loop catches.
-pub fn loops(outcomes: [Outcome]) -> Map<Loop, List<Page>> {
-  var caught = Map<Loop, List<Page>>()
+pub fn loops(outcomes: [Outcome]) -> Map<Frozen<Loop>, List<Page>> {
+  var caught = Map<Frozen<Loop>, List<Page>>()
   for outcome in outcomes {
     if outcome.fate is :loops(found) { caught.get_or_insert(found, []).push(outcome.page) }
   }
@@ -50,7 +49,7 @@ pub fn unlisted_outcomes(rules: Rules) -> List<Outcome> {
     if pattern.is_prefix { some(pattern.page + ["*"]) } else { none }
   })
 
-  flatten.outcomes(rules, stand_ins)
+  chains.follow_all(rules, stand_ins)
     .filter(outcome => not (outcome.fate is :ends(target, _) and target.page.last() == "*"))
 }
 

@@ -1,10 +1,9 @@
-// Works out what happens to each listed old address, and makes the single-hop redirects.
+// Lists the old addresses, and makes a single-hop redirect for each.
 import csv
 import ./address { Address, Page, page_text }
-import ./chains { Fate }
+import ./chains { Outcome }
 import ./rules { Rules }
 
-pub data Outcome { page: Page, fate: Fate }
 pub data Redirect { from: Page, to: Address }
 
 // Returns the address that each rule names, and then the others, without repeats.
@@ -16,10 +15,6 @@ pub fn old_pages(rules: Rules, others: [Page]) -> List<Page> {
 
   pages.extend(others)
   pages.keys()
-}
-
-pub fn outcomes(rules: Rules, pages: [Page]) -> List<Outcome> {
-  pages.map(page => Outcome { page, fate: chains.follow(rules, page) })
 }
 
 pub fn redirects(all: [Outcome]) -> List<Redirect> {

@@ -5,6 +5,7 @@ import cli
 import io
 import system
 import ./address { Page }
+import ./chains
 import ./flatten
 import ./inputs { Mistakes }
 import ./report { Report }
@@ -52,7 +53,7 @@ fn run(options: Options) -> u8 {
 
   var rules = Rules.new()
   for rule in written { rules.add(rule) }
-  outcomes = flatten.outcomes(rules, flatten.old_pages(rules, others))
+  outcomes = chains.follow_all(rules, flatten.old_pages(rules, others))
   io.write_stdout(flatten.as_csv(flatten.redirects(outcomes))) catch e {
     return io.report(3, "flatten-redirects: the output is incomplete: {e}")
   }

@@ -1,8 +1,7 @@
 // Writes the findings for a person to read.
 import ./address { Address, Page }
-import ./chains { Loop }
+import ./chains { Loop, Outcome }
 import ./findings { Site }
-import ./flatten { Outcome }
 import ./rules { Rule, Rules }
 
 pub data Report {

@@ -1,0 +1,39 @@
+#!/bin/sh
+# Runs the built program, $PROGRAM, on large maps, and compares all of its redirects.
+set -eu
+
+# Takes the exit code that's expected.
+flatten() {
+  code=0
+  "$PROGRAM" --site https://a.test rules live > redirects 2> report || code=$?
+  test "$code" = "$1" || { echo "expected exit code $1, but got $code"; tail report; exit 1; }
+}
+
+# Prints a header, and then the given row for each number below 20,000, which awk calls $1.
+rows() {
+  echo from,to
+  seq 0 19999 | awk "{ print $1 }"
+}
+
+echo "Three redesigns, the second of them by a prefix rule"
+rows '"/v0/" $1 ",/v1/" $1 "#top\n/v2/" $1 ",/v3/" $1' > rules
+echo '/v1/*,/v2/*' >> rules
+{ echo /v2/; seq -f '/v3/%g' 0 19999; } > live
+flatten 0
+{
+  rows '"@/v0/" $1 ",@/v3/" $1 "#top\n@/v2/" $1 ",@/v3/" $1'
+  echo '@/v1/,@/v2/'
+} | sed 's|@|https://a.test|g' | cmp - redirects
+
+echo "One long chain"
+rows '"/" $1 ",/" ($1 + 1)' > rules
+echo /20000 > live
+flatten 0
+rows '"https://a.test/" $1 ",https://a.test/20000"' | cmp - redirects
+
+echo "One long loop"
+echo /20000,/0 >> rules
+flatten 1
+echo from,to | cmp - redirects
+test "$(grep -c '^loop:' report)" = 1
+test "$(grep -c '^  catches' report)" = 20001
