@@ -27,6 +27,31 @@ pub spec fn matches(pattern: Pattern, page: [Text]) -> Bool {
   }
 }
 
+// **An exact rule beats a prefix rule, and a longer prefix beats a shorter one.**
+pub spec fn beats(pattern: Pattern, other: Pattern) -> Bool {
+  other.is_prefix and (not pattern.is_prefix or pattern.page.size > other.page.size)
+}
+
+pub spec fn wins(rules: Rules, pattern: Pattern, page: [Text]) -> Bool {
+  matches(pattern, page) and every other, _ in rules.by_pattern {
+    if other != pattern and matches(other, page) { beats(pattern, other) }
+  }
+}
+
+pub spec fn rule_for(rules: Rules, page: [Text]) -> Rule? {
+  opaque
+
+  claim if result is some(rule) {
+    rules.by_pattern.get(rule.from) == rule and wins(rules, rule.from, page)
+  }
+
+  claim every pattern, rule in rules.by_pattern {
+    if wins(rules, pattern, page) { result == rule }
+  }
+
+  rules.by_pattern.values().first_where(rule => wins(rules, rule.from, page))
+}
+
 pub fn Rules.new() -> Rules { Rules {} }
 
 // Adds a rule, unless an earlier one has the same pattern.
@@ -43,25 +68,18 @@ pub fn Rules.add(edit self, take rule: Rule) {
 
 // Returns the rule that redirects a page.
 pub fn Rules.winner(self, page: [Text]) -> read Rule? {
-  claim if result is some(rule) {
-    @by_pattern.get(rule.from) == rule and matches(rule.from, page)
-  }
-
-  // **An exact rule beats a prefix rule, and a longer prefix beats a shorter one.**
-  claim every pattern, _ in @by_pattern {
-    if matches(pattern, page) {
-      result is some(rule)
-        and if rule.from.is_prefix {
-          pattern.is_prefix and pattern.page.size <= rule.from.page.size
-        }
-    }
-  }
+  claim result == rule_for(self, page)
+  claim (result is none) == every pattern, _ in @by_pattern { not matches(pattern, page) }
 
   if page.size <= @depth and @by_pattern.get(Pattern { page, is_prefix: false }) is some(rule) {
     return rule
   }
 
   for size in reverse 0..min(page.size, @depth + 1) {
+    invariant every pattern, _ in @by_pattern {
+      if matches(pattern, page) { pattern.is_prefix and pattern.page.size < size }
+    }
+
     if @by_pattern.get(Pattern { page: copy page[..size], is_prefix: true }) is some(rule) {
       return rule
     }
