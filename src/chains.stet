@@ -1,6 +1,9 @@
 // Follows chains of redirects to their ends.
 import ./address { Address, Page }
-import ./rules { Rules, redirected }
+import ./browser { Hops, Visit, is_endless, landing, lasts, next_page }
+import ./rules { Rules, matches, redirected, rule_for }
+
+part proofs/chains
 
 pub type Fate =
   // One redirect to `target` does what the chain's `hops` redirects did.
@@ -14,10 +17,36 @@ pub data Loop {
 
 pub data Outcome { page: Page, fate: Fate }
 
+// **One hop to `target` ends at exactly the address that the chain reaches,** for every visitor.
+pub spec fn is_shortcut(rules: Rules, page: [Text], target: Address, hops: Int) -> Bool {
+  every query: Text? {
+    every fragment: Text? {
+      landing(rules, Visit { page, query, fragment }, hops) == Visit {
+        page: target.page,
+        query: target.query else query,
+        fragment: target.fragment else fragment,
+      }
+    }
+  }
+}
+
+pub spec fn is_fate(rules: Rules, page: [Text], fate: Fate) -> Bool {
+  opaque
+  match fate {
+    :ends(target, hops) => hops >= 0 and is_shortcut(rules, page, target, hops)
+    :loops(_) => is_endless(rules, page)
+  }
+}
+
 // Chains that merge are only followed once from where they meet.
 pub fn follow_all(rules: Rules, pages: [Page]) -> List<Outcome> {
+  claim result.size == pages.size and every at, page in pages { result[at].page == page }
+  claim every outcome in result { is_fate(rules, outcome.page, outcome.fate) }
+
   var outcomes = List<Outcome>(), known = Map<Page, Fate>()
   for page in pages {
+    invariant are_fates(rules, known)
+
     outcomes.push(Outcome { page, fate: follow(rules, page, edit known) })
   }
 
@@ -28,9 +57,14 @@ data Hop { from: Page, to: Address, line: Int }
 
 // Walks the chain until its fate is plain, and then back, to record the fate of each page on it.
 fn follow(rules: Rules, start: Page, edit known: Map<Page, Fate>) -> Fate {
+  proved require are_fates(rules, known)
+  claim is_fate(rules, start, result) and are_fates(rules, known)
+
   var trail = List<Hop>()
   var fate = walk(rules, start, known, edit trail)
-  for hop in reverse trail {
+  for at, hop in reverse trail {
+    invariant is_fate(rules, page_after(start, trail, at), fate) and are_fates(rules, known)
+
     fate = fate_before(hop, fate)
     known[hop.from] = fate
   }
@@ -39,6 +73,12 @@ fn follow(rules: Rules, start: Page, edit known: Map<Page, Fate>) -> Fate {
 }
 
 fn fate_before(hop: Hop, take later: Fate) -> Fate {
+  claim every rules: Rules {
+    if is_hop(rules, hop) and is_fate(rules, hop.to.page, old later) {
+      is_fate(rules, hop.from, result)
+    }
+  }
+
   match take later {
     :ends(target, hops) => :ends(redirected(hop.to, target), hops + 1)
     :loops(found) => :loops(found)
@@ -50,16 +90,33 @@ fn fate_before(hop: Hop, take later: Fate) -> Fate {
 // There's no limit on hops. Loops are found by Brent's method, which compares each page with a mark
 // that moves up ever less often. The mark also moves to any page that's shorter than it.
 fn walk(rules: Rules, start: Page, known: Map<Page, Fate>, edit trail: List<Hop>) -> Fate {
+  proved require trail.is_empty() and are_fates(rules, known)
+  claim is_trail(rules, start, trail)
+  claim is_fate(rules, page_after(start, trail, trail.size), result)
+
   var page = copy start, mark = 0, patience = 1
   loop {
+    invariant is_trail(rules, start, trail) and page == page_after(start, trail, trail.size)
+    invariant 0 <= mark <= trail.size
+    invariant runs_to(
+      rules,
+      page_after(start, trail, mark),
+      page,
+      trail.size - mark,
+      page_after(start, trail, mark).size,
+    )
+
     if known.get(page) is some(fate) { return fate }
     rule = rules.winner(page) else return :ends(Address { page }, 0)
     to = rule.target_for(page)
+    spec origin = page_after(start, trail, mark)
+    proof run_goes_on(rules, origin, page, trail.size - mark, origin.size)
     trail.push(Hop { from: page, to, line: rule.line })
     page = to.page
 
     marked = trail[mark].from
     if repeats(marked, page, rules.depth) {
+      proof repeats_forever(rules, marked, page, trail.size - mark)
       lines = from_lowest(trail[mark..].map(hop => hop.line))
       return :loops(Frozen.of(Loop { lines, grows: page.size > marked.size }))
     }
@@ -77,6 +134,8 @@ fn walk(rules: Rules, start: Page, known: Map<Page, Fate>, edit trail: List<Hop>
 // to do so forever. A rule such as /a/* to /a/b/* never comes back to the same page. But rules only
 // look at a page's first `depth` segments, so it's enough that those come back.
 fn repeats(mark: [Text], page: [Text], depth: Size) -> Bool {
+  claim result == comes_back(mark, page, depth)
+
   page == mark or (depth < mark.size <= page.size and page[..depth] == mark[..depth])
 }
 
