@@ -35,3 +35,9 @@ pub spec fn lasts(rules: Rules, page: [Text], hops: Int) -> Bool {
 pub spec fn is_endless(rules: Rules, page: [Text]) -> Bool {
   every hops: Hops { lasts(rules, page, hops.count) }
 }
+
+pub proof fn landing_ends(rules: Rules, visit: Visit, hops: Int) {
+  claim if landing(rules, visit, hops) is some(end) {
+    rule_for(rules, end.page) is none and not lasts(rules, visit.page, hops + 1)
+  }
+}

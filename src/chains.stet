@@ -30,6 +30,16 @@ pub spec fn is_shortcut(rules: Rules, page: [Text], target: Address, hops: Int) 
   }
 }
 
+// A chain that has an end isn't a loop, and no rule redirects its end.
+pub proof fn shortcut_ends(rules: Rules, page: [Text], target: Address, hops: Int) {
+  require is_shortcut(rules, page, target, hops)
+  claim not is_endless(rules, page) and rule_for(rules, target.page) is none
+  claim (hops == 0) == (rule_for(rules, page) is none)
+
+  browser.landing_ends(rules, Visit { page, query: none, fragment: none }, hops)
+  prove if is_endless(rules, page) { lasts(rules, page, Hops { count: hops + 1 }.count) }
+}
+
 pub spec fn is_fate(rules: Rules, page: [Text], fate: Fate) -> Bool {
   opaque
   match fate {

@@ -1,10 +1,23 @@
 // Finds what's wrong with a redirect map.
-import ./address { Page }
+import ./address { Address, Page }
 import ./chains { Loop, Outcome }
-import ./rules { Rule, Rules }
+import ./rules { Rule, Rules, redirected }
 
 // Returns the addresses that each loop catches.
 pub fn loops(outcomes: [Outcome]) -> Map<Frozen<Loop>, List<Page>> {
+  // **Every address that's caught is reported,** and no other.
+  claim every outcome in outcomes {
+    if outcome.fate is :loops(found) {
+      result.get(found) is some(pages) and pages.has(outcome.page)
+    }
+  }
+
+  claim every _, pages in result {
+    every page in pages {
+      outcomes.any(outcome => outcome.page == page and outcome.fate is :loops(_))
+    }
+  }
+
   var caught = Map<Frozen<Loop>, List<Page>>()
   for outcome in outcomes {
     if outcome.fate is :loops(found) { caught.get_or_insert(found, []).push(outcome.page) }
@@ -28,6 +41,16 @@ pub fn Site.owns(self, page: Page) -> Bool { @hosts.has(address.host(page)) }
 
 // Returns the addresses that end at each missing page.
 pub fn dead_ends(outcomes: [Outcome], site: Site) -> Map<Page, List<Page>> {
+  claim every outcome in outcomes {
+    if outcome.fate is :ends(target, _)
+        and site.owns(target.page)
+        and not site.live.has(target.page) {
+      result.get(target.page) is some(pages) and pages.has(outcome.page)
+    }
+  }
+
+  claim every end, _ in result { not site.live.has(end) }
+
   var stranded = Map<Page, List<Page>>()
   for outcome in outcomes {
     if outcome.fate is :ends(target, _)
@@ -54,6 +77,14 @@ pub fn unlisted_outcomes(rules: Rules) -> List<Outcome> {
 }
 
 pub fn query_losers(rules: Rules) -> List<Rule> {
+  // A rule that isn't reported passes on every visitor's query.
+  claim every _, rule in rules.by_pattern {
+    result.has(rule)
+      or every visitor: Address { redirected(visitor, rule.to).query == visitor.query }
+  }
+
+  claim every rule in result { rule.to.query is not none }
+
   rules.by_pattern.values().filter(rule => rule.loses_query())
 }
 

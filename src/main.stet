@@ -5,7 +5,6 @@ import cli
 import io
 import system
 import ./address { Page }
-import ./chains
 import ./flatten
 import ./inputs { Mistakes }
 import ./report { Report }
@@ -53,12 +52,12 @@ fn run(options: Options) -> u8 {
 
   var rules = Rules.new()
   for rule in written { rules.add(rule) }
-  outcomes = chains.follow_all(rules, flatten.old_pages(rules, others))
-  io.write_stdout(flatten.as_csv(flatten.redirects(outcomes))) catch e {
+  flat = flatten.flatten(rules, others)
+  io.write_stdout(flatten.as_csv(flat.redirects)) catch e {
     return io.report(3, "flatten-redirects: the output is incomplete: {e}")
   }
 
-  found = Report.new(site, written, rules, live, outcomes)
+  found = Report.new(site, written, rules, live, flat.outcomes)
   io.print_error(found.text)
   if found.is_broken { 1 } else { 0 }
 }
