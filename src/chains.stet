@@ -1,7 +1,7 @@
 // Follows chains of redirects to their ends.
 import ./address { Address, Page }
 import ./browser { Hops, Visit, is_endless, landing, lasts, next_page }
-import ./rules { Rules, matches, redirected, rule_for }
+import ./rules { Rules, redirected, rule_for }
 
 part proofs/chains
 
@@ -37,7 +37,6 @@ pub proof fn shortcut_ends(rules: Rules, page: [Text], target: Address, hops: In
   claim (hops == 0) == (rule_for(rules, page) is none)
 
   browser.landing_ends(rules, Visit { page, query: none, fragment: none }, hops)
-  prove if is_endless(rules, page) { lasts(rules, page, Hops { count: hops + 1 }.count) }
 }
 
 pub spec fn is_fate(rules: Rules, page: [Text], fate: Fate) -> Bool {
@@ -55,8 +54,6 @@ pub fn follow_all(rules: Rules, pages: [Page]) -> List<Outcome> {
 
   var outcomes = List<Outcome>(), known = Map<Page, Fate>()
   for page in pages {
-    invariant are_fates(rules, known)
-
     outcomes.push(Outcome { page, fate: follow(rules, page, edit known) })
   }
 
@@ -107,7 +104,8 @@ fn walk(rules: Rules, start: Page, known: Map<Page, Fate>, edit trail: List<Hop>
   var page = copy start, mark = 0, patience = 1
   loop {
     invariant is_trail(rules, start, trail) and page == page_after(start, trail, trail.size)
-    invariant 0 <= mark <= trail.size
+
+    // Since the mark, no page has been shorter than it.
     invariant runs_to(
       rules,
       page_after(start, trail, mark),

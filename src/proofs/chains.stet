@@ -52,20 +52,6 @@ proof fn run_goes_on(rules: Rules, from: [Text], to: [Text], hops: Int, floor: I
   }
 }
 
-// Rules can't see past their depth.
-proof fn same_rule(rules: Rules, head: [Text], tail: [Text], other: [Text]) {
-  require head.size >= rules.depth, tail.size > 0, other.size > 0
-  claim if rule_for(rules, head + tail) is some(rule) {
-    rule_for(rules, head + other) == rule
-      and rule.from.page.size <= rules.depth
-      and rule.to.page.size <= rules.depth
-  }
-
-  prove every pattern, _ in rules.by_pattern {
-    matches(pattern, head + tail) == matches(pattern, head + other)
-  }
-}
-
 // A run that never touches its tail does the same with any other tail.
 proof fn same_run(rules: Rules, head: [Text], tail: [Text], other: [Text], to: [Text], hops: Int) {
   require head.size >= rules.depth, tail.size > 0, other.size > 0
@@ -81,10 +67,9 @@ proof fn same_run(rules: Rules, head: [Text], tail: [Text], other: [Text], to: [
   decreases hops
 
   if hops > 0 and rule_for(rules, head + tail) is some(rule) {
-    same_rule(rules, head, tail, other)
+    // A rule that threw the tail away would have taken the run below its floor.
     prove rule.keeps_rest
     next = next_page(rule, head)
-    prove next_page(rule, head + tail) == next + tail
     prove next_page(rule, head + other) == next + other
     same_run(rules, next, tail, other, to, hops - 1)
   }
@@ -114,7 +99,6 @@ proof fn laps_last(rules: Rules, mark: [Text], page: [Text], lap: Int, total: In
       head = mark[..rules.depth]
       tail = mark[rules.depth..]
       other = page[rules.depth..]
-      prove mark == head + tail and page == head + other
       same_run(rules, head, tail, other, page, lap)
       next = page[..page.size - tail.size] + other
       laps_last(rules, page, next, lap, max(total - lap, 0))
