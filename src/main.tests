@@ -1,5 +1,6 @@
 // These tests run the real main, with the real urllib.parse, on a simulated machine.
 import server/scenarios { CommandResult, run_command, start_command, write_file }
+import ./model { Redirect, Spot }
 
 const arguments = "--site https://a.test --old old rules live"
 
@@ -171,5 +172,36 @@ test "output that's lost is a failure" with scenarios {
     process = start_command(arguments)
     process.close_output()
     expect process.wait_for_exit(1m) == 3
+  })
+}
+
+test "the redirects, loops and dead ends are the model's" (
+  redirects: List<Redirect>,
+  others: List<Spot>,
+  live: List<Spot>,
+) with scenarios {
+  other_paths = others.map(spot => spot.path())
+  live_paths = live.map(spot => spot.path())
+  named: List<Text> = redirects.map(redirect => redirect.source().trim_suffix("*"))
+  with_tool(() => {
+    result = flattened(
+      redirects.map(redirect => "{redirect.source()},{redirect.target()}\n").join(""),
+      old_addresses: other_paths.join("\n"),
+      live: live_paths.join("\n"),
+    )
+
+    var expected = "from,to\n"
+    for path in Set.of(named + other_paths) {
+      landing = model.browse(redirects, path)
+      expect result.stderr.contains("  catches {path}\n") == (landing is none)
+      if landing is some(reached) {
+        if reached.hops > 0 { expected.add("{path},{reached.address}\n") }
+        end = reached.address.cut('#').0.cut('?').0
+        expect result.stderr.contains("dead end: {end} ") == not live_paths.has(end)
+      }
+    }
+
+    expect short(result.stdout) == expected
+    expect result.exit_code == if result.stderr.contains(" 0 loops, 0 dead ends") { 0 } else { 1 }
   })
 }
