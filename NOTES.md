@@ -20,3 +20,25 @@
 4. Every other listed old address that a rule matches gets a redirect, and it takes a single hop.
 5. No character of an address disappears unnoticed.
 6. Every dead end, and every rule that loses a visitor's query, is reported.
+
+## Other rules
+- A prefix is whole folders: `/blog/*` matches `/blog/` and all below it, but not `/blog`. A `*`
+  anywhere else in a path is refused.
+- A prefix rule's relative target is resolved against the prefix, and not each visitor's address.
+- A target that ends in a bare `?` discards the visitor's query, and is reported as losing it.
+- Of two rules for the same address, the first applies. If they differ, that's reported.
+- Addresses are compared and printed in the normal form of RFC 3986, so `/café` is `/caf%C3%A9`, and
+  a host's capitals, a default port and dot segments don't count. The scheme, a path's capitals, a
+  last slash, `//` and `;` do. Queries and fragments stay as they're written.
+- An address is refused if it has a control character, a space at either end, a backslash or a
+  broken `%` escape in its path, a user name, a host that isn't ASCII, or a scheme other than http
+  and https.
+- The files are UTF-8. The rules file has the header `from,to` and no other columns. Every mistake
+  in the first file that has any is listed with its line, up to a row that isn't valid CSV.
+- In the lists of pages, blank lines, queries and fragments are ignored.
+- The site's hosts are that of `--site`, and any with a live page or a rule. A chain that ends on
+  another host gets its redirect, and is counted as not checked.
+- A listed old address that no rule matches gets no redirect. It's a dead end unless it's live, or
+  on another host.
+- In the report, `/blog/*` stands for the addresses under a prefix that nobody listed.
+- There's no limit on a chain's length.

@@ -1,0 +1,3 @@
+/about
+/news/
+/news/launch
