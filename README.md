@@ -65,7 +65,7 @@ redirects, so mend any loops, and keep your prefix rules beside it.
 | 3 | The output couldn't be written. |
 
 ## What's proved
-These hold for any rules, from when they've been read until the results are written out as text.
+These hold of the functions that flatten the rules and find the problems, for any rules.
 - A flattened redirect ends at exactly the address that its chain reached, whatever query and
   fragment the visitor has, and no rule redirects that address again.
 - At every hop, an exact rule beats a prefix rule, and a longer prefix beats a shorter one.
@@ -79,7 +79,7 @@ These hold for any rules, from when they've been read until the results are writ
 **Checked on every call:** the parts that urllib.parse splits an address into join up to exactly what
 was written, or the address is refused.
 
-**Only tested:** reading the files, resolving and normalizing addresses, writing the CSV and the
-report, which rules a loop is blamed on, the other warnings, and that following a chain always
-finishes. The whole command is compared with a plain model on generated maps, and run on maps of up
-to 40,000 rules, which take a few seconds.
+**Only tested:** reading the files, resolving and normalizing addresses, handing the results from one
+step to the next, writing the CSV and the report, which rules a loop is blamed on, the other
+warnings, and that following a chain always finishes. The whole command is compared with a plain
+model on generated maps, and run on maps of up to 40,000 rules, which take a few seconds.
