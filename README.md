@@ -12,8 +12,10 @@ Building it needs Python 3.11 or later and a C compiler. Keep the files in out/ 
 
     out/flatten-redirects --site https://example.com example/rules.csv example/live.txt > flat.csv
 
-The rules are a CSV file. The second file lists the live pages, one on each line. An address can be
-a path on `--site` or a full URL, and `to` can also be relative to `from`.
+The rules are a CSV file. The second file lists the live pages, one on each line. A listed page or a
+`from` is a full URL, or a path on `--site`. A `to` is read as a browser that's at `from` would read
+it. So it can be relative, and a path stays on the scheme and host of `from`: in the rule
+`https://x.test/q,/b`, the target is `https://x.test/b`, whatever `--site` is.
 
     from,to
     /about.html,/company/about

@@ -21,6 +21,12 @@ test "exact and prefix rules are read" {
   expect [exact.line, to_page.line, to_prefix.line] == [2, 4, 5]
 }
 
+test "a target's path is on its rule's scheme and host, and not the site's" {
+  expect rules_from("https://x.test/q,/b")[0].to.text() == "https://x.test/b"
+  expect rules_from("http://a.test:8/q,/b")[0].to.text() == "http://a.test:8/b"
+  expect rules_from("http://x.test/q,//a.test/b")[0].to.text() == "http://a.test/b"
+}
+
 test "a spreadsheet's file is read" {
   expect read_rules("\u{feff}From,To\r\n\"/a,b\",/c\r\n", site)[0].from.page[1] == "a,b"
 }
