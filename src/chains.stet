@@ -149,6 +149,26 @@ fn repeats(mark: [Text], page: [Text], depth: Size) -> Bool {
 
 // Describes a loop in the same way wherever it was entered.
 fn from_lowest(lap: [Int]) -> List<Int> {
-  lowest = lap.find_min_by(line => line) else panic("a loop has a rule")
-  Set.of(lap[lowest..] + lap[..lowest]).keys()
+  start = lowest_start(lap)
+  Set.of(lap[start..] + lap[..start]).keys()
+}
+
+// Returns where to start the lap so that it reads lowest. That's at its lowest line, but a lap can
+// have that line more than once. This takes linear time: if one start loses after some equal lines,
+// so do the starts among those lines.
+fn lowest_start(lap: [Int]) -> Int {
+  var best = 0, rival = 1, equal = 0
+  while rival < lap.size and equal < lap.size {
+    (ours, theirs) = (lap[(best + equal) % lap.size], lap[(rival + equal) % lap.size])
+    if ours == theirs {
+      equal += 1
+      continue
+    }
+
+    if ours > theirs { best = max(best + equal + 1, rival) }
+    rival = if ours > theirs { best + 1 } else { rival + equal + 1 }
+    equal = 0
+  }
+
+  best
 }

@@ -23,6 +23,26 @@ test "a loop is the same wherever it's entered" {
   expect fate_of(lines, each("/in", "/a", "/b", "/c")) == looping([2, 4, 3], grows: false)
 }
 
+test "a loop that uses its first rule twice is the same wherever it's entered" {
+  grows = each(false, true)
+  lines: List<Text> = [
+    "/a/* /*",
+    if grows { "/b/* /a/c/x/*" } else { "/b/* /a/c/*" },
+    "/c/* /a/b/*",
+  ]
+  expect fate_of(lines, each("/b/x", "/c/x", "/a/b/x", "/a/c/x")) == looping([1, 2, 3], grows)
+}
+
+test "a lap is started where it reads lowest" {
+  for size in 1..=7 {
+    for digits in 0..3.pow(size) {
+      lap = List.filled_by(size, at => digits / 3.pow(at) % 3)
+      turns = List.filled_by(size, at => lap[at..] + lap[..at])
+      expect turns[lowest_start(lap)] == turns.min()
+    }
+  }
+}
+
 test "a rule that only adds a query or a fragment loops" {
   expect fate_of([each("/a /a?q", "/a /a#f")], "/a") == looping([1], grows: false)
 }
