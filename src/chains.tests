@@ -1,5 +1,5 @@
 import ./helpers { at, rules_of }
-import ./model { Redirect, Spot }
+import ./model
 
 fn fate_of(lines: [Text], start: Str) -> Fate {
   follow_all(rules_of(lines), [at(start).page])[0].fate
@@ -63,16 +63,17 @@ test "a chain may be far longer than the list of rules" {
   expect fate_of(lines, "/10/x") == :ends(at("/x"), 2047)
 }
 
-test "chains end where the model's do" (redirects: List<Redirect>, starts: List<Spot>) {
-  all = rules_of(redirects.map(redirect => "{redirect.source()} {redirect.target()}"))
-  paths = starts.map(start => start.path())
-  for index, outcome in follow_all(all, paths.map(path => at(path).page)) {
-    path = paths[index]
-    expected = model.browse(redirects, path, "?mine", "#mine")
+test "chains end where the model's do" (generated: model.Input) {
+  input = each(generated, generated.at_home())
+  all = rules_of(input.redirects.map(redirect => "{redirect.source()} {redirect.target()}"))
+  urls = input.others.map(start => start.url())
+  for index, outcome in follow_all(all, urls.map(url => at(url).page)) {
+    url = urls[index]
+    expected = model.browse(input.redirects, url, "?mine", "#mine")
     match outcome.fate {
       :loops(_) => expect expected is none
       :ends(target, hops) => {
-        address = redirected(at("{path}?mine#mine"), target).text()
+        address = redirected(at("{url}?mine#mine"), target).text()
         expect expected == model.Landing { address, hops }
       }
     }

@@ -1,9 +1,25 @@
 // A slow, plain version of the spec, on text. It calls none of the program's code.
+//
+// It never parses an address. A generated one knows its own normal form, and is written for the
+// program in one of several ways that have to mean the same.
+
+// `home` is the one that's given as --site.
+pub table Origin | scheme: Str | authority: Str | host: Str | loud: Str {
+  home           | "https"     | "a.test"       | "a.test"  | "HTTPS://A.Test:443"
+  http           | "http"      | "a.test"       | "a.test"  | "Http://a.TEST:80"
+  port           | "https"     | "a.test:80"    | "a.test"  | "https://A.test:080"
+  other          | "https"     | "b.test"       | "b.test"  | "https://B.test:"
+}
 
 // With so few names, generated rules often lead to one another.
-pub type Name = a | b
+pub table Name | normal: Str | typed: Str | escaped: Str {
+  a            | "a"         | "a"        | "%61"
+  accent       | "%C3%A9"    | "é"        | "%c3%a9"
+}
+
+pub type Spelling = path | full | no_scheme | escaped | dotted | relative
 pub type Folders = List<Name> where it.size <= 2
-pub data Spot { folders: Folders, name: Name? }
+pub data Spot { origin: Origin, folders: Folders, name: Name?, spelling: Spelling }
 
 pub table Extra | text: Str {
   plain         | ""
@@ -11,47 +27,109 @@ pub table Extra | text: Str {
   bare_query    | "?"
   fragment      | "#s"
   both          | "?t#u"
+  odd           | "?%7e,é/../#"
 }
 
 pub type Kind = exact | prefix_to_page | prefix_to_prefix
 pub data Redirect { kind: Kind, from: Spot, to: Spot, extra: Extra }
 
-fn Spot.folder(self) -> Text { "/" + @folders.map(folder => "{folder.name}/").join("") }
+// All that the command is given.
+pub data Input { redirects: List<Redirect>, others: List<Spot>, live: List<Spot> }
 
-pub fn Spot.path(self) -> Text { @folder() + (@name?.name else "") }
+// ## What the addresses mean
+
+pub fn Origin.url(self) -> Text { "{@scheme}://{@authority}" }
+
+fn Spot.folder(self) -> Text {
+  "{@origin.url()}/" + @folders.map(folder => "{folder.normal}/").join("")
+}
+
+pub fn Spot.url(self) -> Text { @folder() + (@name?.normal else "") }
 
 pub fn Redirect.source(self) -> Text {
-  if @kind == :exact { @from.path() } else { @from.folder() + "*" }
+  if @kind == :exact { @from.url() } else { @from.folder() + "*" }
 }
 
 pub fn Redirect.target(self) -> Text {
-  path = if @kind == :prefix_to_prefix { @to.folder() + "*" } else { @to.path() }
-  path + @extra.text
+  url = if @kind == :prefix_to_prefix { @to.folder() + "*" } else { @to.url() }
+  url + @extra.text
 }
+
+fn Spot.at_home(self) -> Spot { Spot { ..self, origin: :home } }
+
+// Moves every address to one origin, where many more of them meet.
+pub fn Input.at_home(self) -> Input {
+  Input {
+    redirects: @redirects.map(each => Redirect {
+      ..each,
+      from: each.from.at_home(),
+      to: each.to.at_home(),
+    }),
+    others: @others.map(spot => spot.at_home()),
+    live: @live.map(spot => spot.at_home()),
+  }
+}
+
+// ## How they're written
+
+// Writes the spot for a reader who is at `base`, or with none, at the site's root.
+fn Spot.written(self, is_prefix: Bool, base: Spot? = none) -> Text {
+  here = base?.origin else Origin.home
+  var names: List<Name?> = @folders.map(folder => some(folder))
+  names.push(if is_prefix { none } else { @name })
+  segments: List<Text> =
+    names.map(name => "{(if @spelling == :escaped { name?.escaped } else { name?.typed }) else ""}")
+
+  star = if is_prefix { "*" } else { "" }
+  path = "/{segments.join("/")}{star}"
+  if @spelling == :relative and @origin == here and base is some(from) {
+    var shared = min(from.folders.size, @folders.size)
+    while from.folders[..shared] != @folders[..shared] { shared -= 1 }
+    rest = "../".repeat(from.folders.size - shared) + segments[shared..].join("/") + star
+    return if rest.is_empty() { "." } else { rest }
+  }
+
+  match @spelling {
+    :path if @origin == here => path
+    :no_scheme if @origin.scheme == here.scheme => "//{@origin.authority}{path}"
+    :escaped => @origin.loud + path
+    :dotted => "{@origin.url()}/./x/%2e%2E{path}"
+    else => @origin.url() + path
+  }
+}
+
+pub fn csv_row(from: Str, to: Str) -> Text {
+  if to.has(',') { "{from},\"{to}\"\n" } else { "{from},{to}\n" }
+}
+
+pub fn Redirect.row(self) -> Text {
+  to = @to.written(@kind == :prefix_to_prefix, base: @from)
+  csv_row(@from.written(@kind != :exact), to + @extra.text)
+}
+
+pub fn list_file(spots: [Spot]) -> Text { spots.map(spot => spot.written(false)).join("\n") }
+
+// ## What a browser does
 
 pub data Landing { address: Text, hops: Int }
 
-fn redirect_for(redirects: [Redirect], path: Str) -> Redirect? {
-  if redirects.first_where(each => each.source() == path) is some(exact) { return exact }
-  for size in reverse 0..=min(path.size, 5) {
-    if redirects.first_where(each => each.source() == "{path[..size]}*") is some(prefix) {
-      return prefix
-    }
-  }
-
-  none
+fn redirect_for(redirects: [Redirect], url: Str) -> Redirect? {
+  if redirects.first_where(each => each.source() == url) is some(exact) { return exact }
+  redirects
+    .filter(each => each.kind != :exact and url.starts_with(each.from.folder()))
+    .min_by(each => -each.from.folders.size)
 }
 
 // Follows the redirects as a browser with a lot of patience would. Returns none for a loop.
 pub fn browse(redirects: [Redirect], start: Str, query: Str = "", fragment: Str = "") -> Landing? {
-  var path: Text = start, carried_query: Text = query, carried_fragment: Text = fragment
+  var url: Text = start, carried_query: Text = query, carried_fragment: Text = fragment
   for hops in 0..200 {
-    redirect = redirect_for(redirects, path)
-      else return Landing { address: path + carried_query + carried_fragment, hops }
-    path = if redirect.kind == :prefix_to_prefix {
-      redirect.to.folder() + path[redirect.from.folder().size..]
+    redirect = redirect_for(redirects, url)
+      else return Landing { address: url + carried_query + carried_fragment, hops }
+    url = if redirect.kind == :prefix_to_prefix {
+      redirect.to.folder() + url[redirect.from.folder().size..]
     } else {
-      redirect.to.path()
+      redirect.to.url()
     }
 
     (own_query, own_fragment) = redirect.extra.text.cut('#')
