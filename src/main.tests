@@ -1,5 +1,6 @@
 // These tests run the real main, with the real urllib.parse, on a simulated machine.
 import server/scenarios { CommandResult, run_command, start_command, write_file }
+import ./command_model
 import ./model
 
 const arguments = "--site https://a.test --old old rules live"
@@ -175,32 +176,18 @@ test "output that's lost is a failure" with scenarios {
   })
 }
 
-test "the redirects, loops and dead ends are the model's" (generated: model.Input) with scenarios {
+test "all that's printed, and the exit code, are the model's" (generated: model.Input)
+    with scenarios {
   input = each(generated, generated.at_home())
-  others = input.others.map(spot => spot.url())
-  live = input.live.map(spot => spot.url())
-  named: List<Text> = input.redirects.map(redirect => redirect.source().trim_suffix("*"))
-  owns_other = (named + live).any(url => url.starts_with("https://b.test/"))
+  expected = command_model.printed_for(input)
   with_tool(() => {
     result = flattened(
       input.redirects.map(redirect => redirect.row()).join(""),
       old_addresses: model.list_file(input.others),
       live: model.list_file(input.live),
     )
-
-    var expected = "from,to\n"
-    for url in Set.of(named + others) {
-      landing = model.browse(input.redirects, url)
-      expect result.stderr.contains("  catches {short(url)}\n") == (landing is none)
-      if landing is some(reached) {
-        if reached.hops > 0 { expected.add(model.csv_row(url, reached.address)) }
-        end = reached.address.cut('#').0.cut('?').0
-        is_ours = owns_other or not end.starts_with("https://b.test/")
-        expect result.stderr.contains("dead end: {short(end)} ") == (is_ours and not live.has(end))
-      }
-    }
-
-    expect result.stdout == expected
-    expect result.exit_code == if result.stderr.contains(" 0 loops, 0 dead ends") { 0 } else { 1 }
+    expect result.stdout == expected.stdout
+    expect result.stderr == expected.stderr
+    expect result.exit_code == expected.exit_code
   })
 }

@@ -4,11 +4,11 @@
 // program in one of several ways that have to mean the same.
 
 // `home` is the one that's given as --site.
-pub table Origin | scheme: Str | authority: Str | host: Str | loud: Str {
-  home           | "https"     | "a.test"       | "a.test"  | "HTTPS://A.Test:443"
-  http           | "http"      | "a.test"       | "a.test"  | "Http://a.TEST:80"
-  port           | "https"     | "a.test:80"    | "a.test"  | "https://A.test:080"
-  other          | "https"     | "b.test"       | "b.test"  | "https://B.test:"
+pub table Origin | scheme: Str | authority: Str | loud: Str {
+  home           | "https"     | "a.test"       | "HTTPS://A.Test:443"
+  http           | "http"      | "a.test"       | "Http://a.TEST:80"
+  port           | "https"     | "a.test:80"    | "https://A.test:080"
+  other          | "https"     | "b.test"       | "https://B.test:"
 }
 
 // With so few names, generated rules often lead to one another.
@@ -113,25 +113,30 @@ pub fn list_file(spots: [Spot]) -> Text { spots.map(spot => spot.written(false))
 
 pub data Landing { address: Text, hops: Int }
 
-fn redirect_for(redirects: [Redirect], url: Str) -> Redirect? {
-  if redirects.first_where(each => each.source() == url) is some(exact) { return exact }
-  redirects
+// Returns the position of the rule that applies.
+pub fn redirect_for(redirects: [Redirect], url: Str) -> Int? {
+  if redirects.find_where(each => each.kind == :exact and each.source() == url) is some(at) {
+    return at
+  }
+
+  longest = try redirects
     .filter(each => each.kind != :exact and url.starts_with(each.from.folder()))
     .min_by(each => -each.from.folders.size)
+  redirects.find(longest)
+}
+
+pub fn Redirect.applied_to(self, url: Str) -> Text {
+  if @kind == :prefix_to_prefix { @to.folder() + url[@from.folder().size..] } else { @to.url() }
 }
 
 // Follows the redirects as a browser with a lot of patience would. Returns none for a loop.
 pub fn browse(redirects: [Redirect], start: Str, query: Str = "", fragment: Str = "") -> Landing? {
   var url: Text = start, carried_query: Text = query, carried_fragment: Text = fragment
   for hops in 0..200 {
-    redirect = redirect_for(redirects, url)
+    at = redirect_for(redirects, url)
       else return Landing { address: url + carried_query + carried_fragment, hops }
-    url = if redirect.kind == :prefix_to_prefix {
-      redirect.to.folder() + url[redirect.from.folder().size..]
-    } else {
-      redirect.to.url()
-    }
-
+    redirect = redirects[at]
+    url = redirect.applied_to(url)
     (own_query, own_fragment) = redirect.extra.text.cut('#')
     if own_query != "" { carried_query = own_query }
     if own_fragment is some(name) { carried_fragment = "#{name}" }

@@ -1,0 +1,121 @@
+// All that the command should print, worked out from the plain browser in model.tests.
+import ./model { Input, Redirect, browse, redirect_for }
+
+pub data Printed { stdout: Text, stderr: Text, exit_code: Int }
+
+pub fn printed_for(input: Input) -> Printed {
+  redirects = input.redirects
+  named: List<Text> = redirects.map(redirect => redirect.source().trim_suffix("*"))
+  listed = Set.of(named + input.others.map(spot => spot.url())).keys()
+  prefixes = Set.of(redirects.map(redirect => redirect.source()).filter(url => url.has('*'))).keys()
+
+  var stdout = "from,to\n", moved = 0, shortened = 0, unchecked = 0
+  for url in listed {
+    landing = browse(redirects, url) else continue
+    if landing.hops > 0 {
+      stdout.add(model.csv_row(url, landing.address))
+      moved += 1
+    }
+
+    if landing.hops > 1 { shortened += 1 }
+    if not is_ours(input, landing.address) { unchecked += 1 }
+  }
+
+  loops = loop_entries(redirects, listed + prefixes)
+  dead_ends = dead_end_entries(input, listed + prefixes)
+  var stderr = (loops + dead_ends + warning_entries(input)).join("")
+  stderr.add(listed.size.with_noun("old address", "old addresses"))
+  stderr.add(", {moved.with_noun("redirect")} ({shortened} shortened)")
+  stderr.add(", {loops.size.with_noun("loop")}, {dead_ends.size.with_noun("dead end")}\n")
+  if unchecked > 0 {
+    stderr.add("Not checked: {unchecked.with_noun("address ends", "addresses end")}")
+    stderr.add(" on another site.\n")
+  }
+
+  if prefixes.size > 0 {
+    stderr.add("Addresses that weren't listed still need your prefix rules.\n")
+  }
+
+  Printed { stdout, stderr, exit_code: if loops.size + dead_ends.size > 0 { 1 } else { 0 } }
+}
+
+fn short(url: Str) -> Text { url.replace("https://a.test/", "/") }
+
+// The first rule is on the line after the header.
+fn rule_line(redirects: [Redirect], at: Int) -> Text {
+  "  line {at + 2}: {short(redirects[at].source())} -> {short(redirects[at].target())}\n"
+}
+
+// Only b.test can be another site.
+fn is_ours(input: Input, url: Str) -> Bool {
+  not url.starts_with("https://b.test/")
+    or input.live.any(spot => spot.origin == :other)
+    or input.redirects.any(redirect => redirect.from.origin == :other)
+}
+
+// Names the rules that a browser is still meeting long after it set out.
+fn loop_heading(redirects: [Redirect], start: Str) -> Text {
+  var url: Text = start, visited = Set<Text>(), met = List<Int>()
+  for _ in 0..150 {
+    at = redirect_for(redirects, url) else panic("a loop never ends")
+    visited.add(url)
+    met.push(at)
+    url = redirects[at].applied_to(url)
+  }
+
+  lowest = List.filled_by(50, skip => met[50 + skip..100 + skip]).min() else panic("there are 50")
+  verb = if visited.has(url) { "go around" } else { "make an address longer" }
+  "loop: these rules {verb} forever\n" + Set.of(lowest).map(at => rule_line(redirects, at)).join("")
+}
+
+fn loop_entries(redirects: [Redirect], urls: [Text]) -> List<Text> {
+  var entries = Map<Text, Text>()
+  for url in urls {
+    if browse(redirects, url) is not none { continue }
+    heading = loop_heading(redirects, url)
+    entries.get_or_insert(heading, heading).add("  catches {short(url)}\n")
+  }
+
+  entries.values()
+}
+
+fn dead_end_entries(input: Input, urls: [Text]) -> List<Text> {
+  var entries = Map<Text, Text>()
+  for url in urls {
+    landing = browse(input.redirects, url) else continue
+    end = landing.address.cut('#').0.cut('?').0
+    if end.has('*') or not is_ours(input, end) { continue }
+    if input.live.any(spot => spot.url() == end) { continue }
+
+    edit entry =
+      entries.get_or_insert(end, "dead end: {short(end)} isn't live, and no rule redirects it\n")
+    if landing.hops > 0 { entry.add("  reached from {short(url)}\n") }
+  }
+
+  entries.values()
+}
+
+fn warning_entries(input: Input) -> List<Text> {
+  redirects = input.redirects
+  var lost = List<Text>(), conflicts = List<Text>(), hidden = List<Text>()
+  for at, redirect in redirects {
+    first = redirects.find_where(each => each.source() == redirect.source()) else at
+    if first == at and redirect.extra.text.has('?') {
+      verb = if redirect.extra == :bare_query { "discards" } else { "replaces" }
+      lost.push("lost query: this rule {verb} the visitor's query\n" + rule_line(redirects, at))
+    }
+
+    if redirects[first].target() != redirect.target() {
+      both = rule_line(redirects, first) + rule_line(redirects, at)
+      conflicts.push("conflict: only the first of these rules applies\n" + both)
+    }
+  }
+
+  for url in Set.of(input.live.map(spot => spot.url())) {
+    at = redirect_for(redirects, url) else continue
+    heading = "hidden page: {short(url)} is live, but this rule redirects it\n"
+    hidden.push(heading + rule_line(redirects, at))
+  }
+
+  lost + conflicts + hidden
+}
