@@ -73,6 +73,8 @@ These hold of the functions that flatten the rules and find the problems, for an
 - At every hop, an exact rule beats a prefix rule, and a longer prefix beats a shorter one.
 - An address caught in a loop is never given a destination, and is among the loops that are found.
   Every chain that's called a loop really never ends, including one that grows without repeating.
+- A loop is blamed on exactly the rules that the visitor goes around forever, and not on those that
+  lead into it. It's said to make the address longer only if every lap does.
 - Every other listed address that a rule matches gets a redirect.
 - A listed address that ends at a missing page on one of the site's hosts is among the dead ends,
   and no live page is. Which hosts are the site's is only tested.
@@ -82,6 +84,6 @@ These hold of the functions that flatten the rules and find the problems, for an
 was written, or the address is refused.
 
 **Only tested:** reading the files, resolving and normalizing addresses, handing the results from one
-step to the next, writing the CSV and the report, which rules a loop is blamed on, the other
+step to the next, writing the CSV and the report, the other
 warnings, and that following a chain always finishes. The whole command is compared with a plain
 model on generated maps, and run on maps of up to 40,000 rules, which take a few seconds.

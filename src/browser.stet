@@ -36,6 +36,29 @@ pub spec fn is_endless(rules: Rules, page: [Text]) -> Bool {
   every hops: Hops { lasts(rules, page, hops.count) }
 }
 
+// A visitor whom no rule redirects stays put.
+pub spec fn step(rules: Rules, page: [Text]) -> [Text] {
+  if rule_for(rules, page) is some(rule) { next_page(rule, page) } else { page }
+}
+
+// Returns where the visitor is after this many hops.
+pub spec fn page_at(rules: Rules, start: [Text], hops: Int) -> [Text] {
+  if hops <= 0 { start } else { step(rules, page_at(rules, start, hops - 1)) }
+}
+
+// Returns the line of the rule that redirects the visitor after this many hops.
+pub spec fn line_at(rules: Rules, start: [Text], hops: Int) -> Int? {
+  if rule_for(rules, page_at(rules, start, hops)) is some(rule) { some(rule.line) } else { none }
+}
+
+pub proof fn hops_add_up(rules: Rules, start: [Text], first: Int, more: Int) {
+  require first >= 0, more >= 0
+  claim page_at(rules, page_at(rules, start, first), more) == page_at(rules, start, first + more)
+  decreases more
+
+  if more > 0 { hops_add_up(rules, start, first, more - 1) }
+}
+
 pub proof fn landing_ends(rules: Rules, visit: Visit, hops: Int) {
   claim if landing(rules, visit, hops) is some(end) {
     rule_for(rules, end.page) is none and not lasts(rules, visit.page, hops + 1)

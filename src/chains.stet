@@ -1,9 +1,9 @@
 // Follows chains of redirects to their ends.
 import ./address { Address, Page }
-import ./browser { Hops, Visit, is_endless, landing, lasts, next_page }
-import ./rules { Rules, redirected, rule_for }
+import ./browser { Hops, Visit, is_endless, landing, lasts, line_at, next_page, page_at, step }
+import ./rules { Rules, matches, redirected, rule_for }
 
-part proofs/chains
+part proofs/chains, proofs/laps
 
 pub type Fate =
   // One redirect to `target` does what the chain's `hops` redirects did.
@@ -39,11 +39,48 @@ pub proof fn shortcut_ends(rules: Rules, page: [Text], target: Address, hops: In
   browser.landing_ends(rules, Visit { page, query: none, fragment: none }, hops)
 }
 
+// The `size` hops that follow the `first` ones.
+pub spec data Lap { first: Int, size: Int }
+
+// The visitor does this lap again and again, forever. The loop has all of its rules, and no others.
+pub spec fn goes_around(rules: Rules, page: [Text], lap: Lap, found: Loop) -> Bool {
+  lap.first >= 0
+    and lap.size > 0
+    and every at in lap.first..lap.first + lap.size {
+      line_at(rules, page, at) is some(line) and found.lines.has(line)
+    }
+    and every line in found.lines {
+      any at in lap.first..lap.first + lap.size { line_at(rules, page, at) == line }
+    }
+    and every hops: Hops {
+      if hops.count >= lap.first {
+        recurs(
+          rules,
+          page_at(rules, page, hops.count),
+          page_at(rules, page, hops.count + lap.size),
+          found.grows,
+        )
+      }
+    }
+}
+
+// A lap later the same rule applies, to the same page, or in a loop that grows, to a longer one.
+pub spec fn recurs(rules: Rules, page: [Text], later: [Text], grows: Bool) -> Bool {
+  rule_for(rules, later) == rule_for(rules, page)
+    and if grows { later.size > page.size } else { later == page }
+}
+
+// **A loop is blamed on exactly the rules that go around,** and not on those that lead into it.
+pub spec fn is_to_blame(rules: Rules, page: [Text], found: Loop) -> Bool {
+  opaque
+  any lap: Lap { goes_around(rules, page, lap, found) }
+}
+
 pub spec fn is_fate(rules: Rules, page: [Text], fate: Fate) -> Bool {
   opaque
   match fate {
     :ends(target, hops) => hops >= 0 and is_shortcut(rules, page, target, hops)
-    :loops(_) => is_endless(rules, page)
+    :loops(found) => is_endless(rules, page) and is_to_blame(rules, page, found)
   }
 }
 
@@ -86,6 +123,14 @@ fn fate_before(hop: Hop, take later: Fate) -> Fate {
     }
   }
 
+  prove every rules: Rules {
+    if is_hop(rules, hop) and later is :loops(found) and is_to_blame(rules, hop.to.page, found) {
+      is_to_blame(rules, hop.from, found)
+    }
+  } by {
+    if later is :loops(found) { blame_leads_back(rules, hop.from, found) }
+  }
+
   match take later {
     :ends(target, hops) => :ends(redirected(hop.to, target), hops + 1)
     :loops(found) => :loops(found)
@@ -105,28 +150,31 @@ fn walk(rules: Rules, start: Page, known: Map<Page, Fate>, edit trail: List<Hop>
   loop {
     invariant is_trail(rules, start, trail) and page == page_after(start, trail, trail.size)
 
+    invariant 0 <= mark <= trail.size and page == page_at(rules, start, trail.size)
+    invariant every at, hop in trail { hop.from == page_at(rules, start, at) }
+
     // Since the mark, no page has been shorter than it.
-    invariant runs_to(
-      rules,
-      page_after(start, trail, mark),
-      page,
-      trail.size - mark,
-      page_after(start, trail, mark).size,
-    )
+    invariant stays_as_long(rules, start, mark, trail.size)
 
     if known.get(page) is some(fate) { return fate }
     rule = rules.winner(page) else return :ends(Address { page }, 0)
     to = rule.target_for(page)
-    spec origin = page_after(start, trail, mark)
-    proof run_goes_on(rules, origin, page, trail.size - mark, origin.size)
     trail.push(Hop { from: page, to, line: rule.line })
     page = to.page
+    prove page == page_at(rules, start, trail.size)
 
     marked = trail[mark].from
     if repeats(marked, page, rules.depth) {
-      proof repeats_forever(rules, marked, page, trail.size - mark)
       lines = from_lowest(trail[mark..].map(hop => hop.line))
-      return :loops(Frozen.of(Loop { lines, grows: page.size > marked.size }))
+      found = Loop { lines, grows: page.size > marked.size }
+      prove every at in mark..trail.size { line_at(rules, start, at) == trail[at].line }
+      prove every at in mark..trail.size { found.lines.has(trail[at].line) }
+      prove every line in found.lines {
+        any at in mark..trail.size { trail[at].line == line }
+      }
+
+      proof lap_is_loop(rules, start, Lap { first: mark, size: trail.size - mark }, found)
+      return :loops(Frozen.of(found))
     }
 
     if trail.size - mark == patience {
@@ -149,6 +197,8 @@ fn repeats(mark: [Text], page: [Text], depth: Size) -> Bool {
 
 // Describes a loop in the same way wherever it was entered.
 fn from_lowest(lap: [Int]) -> List<Int> {
+  claim every line: Int { result.has(line) == lap.has(line) }
+
   start = lowest_start(lap)
   Set.of(lap[start..] + lap[..start]).keys()
 }
