@@ -75,6 +75,7 @@ These hold of the functions that flatten the rules and find the problems, for an
   Every chain that's called a loop really never ends, including one that grows without repeating.
 - A loop is blamed on exactly the rules that the visitor goes around forever, and not on those that
   lead into it. It's said to make the address longer only if every lap does.
+- Following a chain always finishes, though there's no limit on hops. That doesn't say how soon.
 - Every other listed address that a rule matches gets a redirect.
 - A listed address that ends at a missing page on one of the site's hosts is among the dead ends,
   and no live page is. Which hosts are the site's is only tested.
@@ -84,6 +85,6 @@ These hold of the functions that flatten the rules and find the problems, for an
 was written, or the address is refused.
 
 **Only tested:** reading the files, resolving and normalizing addresses, handing the results from one
-step to the next, writing the CSV and the report, the other
-warnings, and that following a chain always finishes. The whole command is compared with a plain
+step to the next, writing the CSV and the report, and the other
+warnings. The whole command is compared with a plain
 model on generated maps, and run on maps of up to 40,000 rules, which take a few seconds.

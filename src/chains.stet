@@ -3,7 +3,7 @@ import ./address { Address, Page }
 import ./browser { Hops, Visit, is_endless, landing, lasts, line_at, next_page, page_at, step }
 import ./rules { Rules, matches, redirected, rule_for }
 
-part proofs/chains, proofs/laps
+part proofs/chains, proofs/laps, proofs/ending
 
 pub type Fate =
   // One redirect to `target` does what the chain's `hops` redirects did.
@@ -86,6 +86,8 @@ pub spec fn is_fate(rules: Rules, page: [Text], fate: Fate) -> Bool {
 
 // Chains that merge are only followed once from where they meet.
 pub fn follow_all(rules: Rules, pages: [Page]) -> List<Outcome> {
+  // **Following a chain always finishes,** though there's no limit on hops.
+  claim terminates
   claim result.size == pages.size and every at, page in pages { result[at].page == page }
   claim every outcome in result { is_fate(rules, outcome.page, outcome.fate) }
 
@@ -156,6 +158,18 @@ fn walk(rules: Rules, start: Page, known: Map<Page, Fate>, edit trail: List<Hop>
     // Since the mark, no page has been shorter than it.
     invariant stays_as_long(rules, start, mark, trail.size)
 
+    // Patience only doubles until it's enough, and in between the mark only moves to shorter pages.
+    // This measure comes from the rules alone. One that counted up to an overflow would also pass
+    // `terminates`, but would say nothing.
+    invariant trail.size - mark < patience <= mark + 1
+      and patience <= 2 * lap_limit(rules, start) + 1
+    invariant has_not_come_back(rules, start, mark, trail.size)
+    decreases (
+      2 * lap_limit(rules, start) + 1 - patience,
+      page_at(rules, start, mark).size,
+      patience - (trail.size - mark),
+    )
+
     if known.get(page) is some(fate) { return fate }
     rule = rules.winner(page) else return :ends(Address { page }, 0)
     to = rule.target_for(page)
@@ -178,6 +192,7 @@ fn walk(rules: Rules, start: Page, known: Map<Page, Fate>, edit trail: List<Hop>
     }
 
     if trail.size - mark == patience {
+      proof patience_is_limited(rules, start, mark, trail.size)
       patience *= 2
       mark = trail.size
     } else if page.size < marked.size {
@@ -209,6 +224,8 @@ fn from_lowest(lap: [Int]) -> List<Int> {
 fn lowest_start(lap: [Int]) -> Int {
   var best = 0, rival = 1, equal = 0
   while rival < lap.size and equal < lap.size {
+    decreases (lap.size - rival, lap.size - equal)
+
     (ours, theirs) = (lap[(best + equal) % lap.size], lap[(rival + equal) % lap.size])
     if ours == theirs {
       equal += 1
