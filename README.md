@@ -77,8 +77,10 @@ These hold of the functions that flatten the rules and find the problems, for an
   lead into it. It's said to make the address longer only if every lap does.
 - Following a chain always finishes, though there's no limit on hops. That doesn't say how soon.
 - Every other listed address that a rule matches gets a redirect.
-- A listed address that ends at a missing page on one of the site's hosts is among the dead ends,
-  and no live page is. Which hosts are the site's is only tested.
+- An address is among the dead ends exactly when it ends at a page that isn't live, on one of the
+  site's hosts. Those are the host of `--site`, and any that has a live page or a rule.
+- Each prefix's stand-in, such as `/blog/*`, is followed too, and is left out only if its end keeps
+  the `*`.
 - A rule that applies, and isn't among those that lose a query, passes on every visitor's query.
 
 **Checked on every call:** the parts that urllib.parse splits an address into join up to exactly what

@@ -63,8 +63,28 @@ pub fn read_relative(text: Str, base: Page) -> Address { resolved(checked_parts(
 
 pub fn page_text(page: [Text]) -> Text { page.join("/") }
 
+pub spec fn host_of(page: [Text]) -> [u8] {
+  opaque
+  if page.is_empty() { return "" }
+  authority = page[0].cut_text("://").1 else return ""
+  if authority.ends_with("]") { authority } else { authority.cut_last(':').0 }
+}
+
+// Neither the scheme nor the port is part of the host.
+pub proof fn host_is_the_name(page: [Text], scheme: Str, name: Str, port: Str) {
+  require not scheme.has(':'), not port.has(':'), not port.has(']')
+  require not name.has(':') or name.ends_with("]")
+  require page.size > 0,
+    page[0] == scheme + "://" + name or page[0] == scheme + "://" + name + ":" + port
+  claim host_of(page) == name
+
+  unfold host_of(page)
+}
+
 // Returns the page's host, without its scheme or port.
 pub fn host(page: [Text]) -> Text {
+  claim result == host_of(page)
+
   authority = page[0].cut_text("://").1 else panic("a page starts with its origin")
   if authority.ends_with("]") { authority } else { authority.cut_last(':').0 }
 }

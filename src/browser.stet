@@ -64,3 +64,16 @@ pub proof fn landing_ends(rules: Rules, visit: Visit, hops: Int) {
     rule_for(rules, end.page) is none and not lasts(rules, visit.page, hops + 1)
   }
 }
+
+pub spec fn ends_at(rules: Rules, page: [Text], end: [Text]) -> Bool {
+  opaque
+  any hops: Hops {
+    landing(rules, Visit { page, query: none, fragment: none }, hops.count) is some(last)
+      and last.page == end
+  }
+}
+
+pub proof fn lands_once(rules: Rules, visit: Visit, hops: Int, other: Int) {
+  require landing(rules, visit, hops) is not none, landing(rules, visit, other) is not none
+  claim hops == other
+}

@@ -1,6 +1,8 @@
 // Follows chains of redirects to their ends.
 import ./address { Address, Page }
-import ./browser { Hops, Visit, is_endless, landing, lasts, line_at, next_page, page_at, step }
+import ./browser {
+  Hops, Visit, ends_at, is_endless, landing, lasts, line_at, next_page, page_at, step,
+}
 import ./rules { Rules, matches, redirected, rule_for }
 
 part proofs/chains, proofs/laps, proofs/ending
@@ -81,6 +83,31 @@ pub spec fn is_fate(rules: Rules, page: [Text], fate: Fate) -> Bool {
   match fate {
     :ends(target, hops) => hops >= 0 and is_shortcut(rules, page, target, hops)
     :loops(found) => is_endless(rules, page) and is_to_blame(rules, page, found)
+  }
+}
+
+// A page has just one fate: it loops, or it ends at one page.
+pub proof fn fate_is_sure(rules: Rules, page: [Text], fate: Fate) {
+  require is_fate(rules, page, fate)
+  claim is_endless(rules, page) == (fate is :loops(_))
+  claim every end: Page {
+    ends_at(rules, page, end) == (fate is :ends(target, _) and target.page == end)
+  }
+
+  visit = Visit { page, query: none, fragment: none }
+  if fate is :ends(target, hops) {
+    shortcut_ends(rules, page, target, hops)
+    prove landing(rules, visit, hops) is some(last) and last.page == target.page
+    prove ends_at(rules, page, target.page)
+    prove every other: Hops {
+      if landing(rules, visit, other.count) is not none { other.count == hops }
+    } by {
+      browser.lands_once(rules, visit, hops, other.count)
+    }
+  } else {
+    prove every hops: Hops { landing(rules, visit, hops.count) is none } by {
+      browser.landing_ends(rules, visit, hops.count)
+    }
   }
 }
 

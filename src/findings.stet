@@ -1,6 +1,7 @@
 // Finds what's wrong with a redirect map.
-import ./address { Address, Page }
-import ./chains { Loop, Outcome }
+import ./address { Address, Page, host_of }
+import ./browser { ends_at }
+import ./chains { Loop, Outcome, is_fate }
 import ./rules { Rule, Rules, redirected }
 
 // Returns the addresses that each loop catches.
@@ -12,10 +13,9 @@ pub fn loops(outcomes: [Outcome]) -> Map<Frozen<Loop>, List<Page>> {
     }
   }
 
-  claim every _, pages in result {
-    every page in pages {
-      outcomes.any(outcome => outcome.page == page and outcome.fate is :loops(_))
-    }
+  claim every found, pages in result {
+    not pages.is_empty()
+      and every page in pages { outcomes.has(Outcome { page, fate: :loops(found) }) }
   }
 
   var caught = Map<Frozen<Loop>, List<Page>>()
@@ -30,26 +30,49 @@ pub fn loops(outcomes: [Outcome]) -> Map<Frozen<Loop>, List<Page>> {
 pub data Site { live: Set<Page>, hosts: Set<Text> }
 
 // A host is the site's own if it has a live page or a rule. Nothing is known about the others.
+pub spec fn is_own_host(home: [Text], live: [Page], rules: Rules, host: [u8]) -> Bool {
+  host == host_of(home)
+    or any page in live { host == host_of(page) }
+    or any pattern, _ in rules.by_pattern { host == host_of(pattern.page) }
+}
+
 pub fn Site.new(home: Page, live: [Page], rules: Rules) -> Site {
+  claim every page: Page { result.live.has(page) == live.has(page) }
+  claim every host: Text {
+    result.hosts.has(host) == is_own_host(home, live, rules, host)
+  }
+
   var hosts = Set.of(live.map(page => address.host(page)))
   hosts.add(address.host(home))
   for pattern, _ in rules.by_pattern { hosts.add(address.host(pattern.page)) }
+  prove hosts.has(host_of(home))
+  prove every page in live { hosts.has(host_of(page)) }
+  prove every pattern, _ in rules.by_pattern { hosts.has(host_of(pattern.page)) }
   Site { live: Set.of(live), hosts }
 }
 
 pub fn Site.owns(self, page: Page) -> Bool { @hosts.has(address.host(page)) }
 
+spec fn is_missing(site: Site, page: Page) -> Bool {
+  site.hosts.has(host_of(page)) and not site.live.has(page)
+}
+
 // Returns the addresses that end at each missing page.
 pub fn dead_ends(outcomes: [Outcome], site: Site) -> Map<Page, List<Page>> {
   claim every outcome in outcomes {
-    if outcome.fate is :ends(target, _)
-        and site.owns(target.page)
-        and not site.live.has(target.page) {
+    if outcome.fate is :ends(target, _) and is_missing(site, target.page) {
       result.get(target.page) is some(pages) and pages.has(outcome.page)
     }
   }
 
-  claim every end, _ in result { not site.live.has(end) }
+  // **There are no false alarms.** The page is missing from the site, and each address ends there.
+  claim every end, pages in result {
+    is_missing(site, end) and not pages.is_empty() and every page in pages {
+      any outcome in outcomes {
+        outcome.page == page and outcome.fate is :ends(target, _) and target.page == end
+      }
+    }
+  }
 
   var stranded = Map<Page, List<Page>>()
   for outcome in outcomes {
@@ -63,17 +86,40 @@ pub fn dead_ends(outcomes: [Outcome], site: Site) -> Map<Page, List<Page>> {
   stranded
 }
 
-// Follows the addresses under each prefix that nobody listed, so that an exact rule for the
-// prefix's own address can't hide a loop or a dead end. A page named * stands for them, since no
-// input can name one. If it's still there at the end, each address has its own end, and nothing can
-// be said.
+// A page named * stands for the addresses under a prefix that nobody listed, since no input can
+// name one.
+pub spec fn is_stand_in(rules: Rules, page: [Text]) -> Bool {
+  any pattern, _ in rules.by_pattern { pattern.is_prefix and page == pattern.page + ["*"] }
+}
+
+// If the * is still there at the end, each address has its own end, and nothing can be said.
+pub spec fn has_no_one_end(rules: Rules, stand_in: [Text]) -> Bool {
+  any end: Page { ends_at(rules, stand_in, end) and end.last() == "*" }
+}
+
+// Follows the stand-ins, so that an exact rule for a prefix's own address can't hide a loop or a
+// dead end.
 pub fn unlisted_outcomes(rules: Rules) -> List<Outcome> {
+  claim every outcome in result { is_fate(rules, outcome.page, outcome.fate) }
+  claim every page: Page {
+    result.any(outcome => outcome.page == page)
+      == (is_stand_in(rules, page) and not has_no_one_end(rules, page))
+  }
+
   stand_ins = rules.by_pattern.filter_map((pattern, _) => {
     if pattern.is_prefix { some(pattern.page + ["*"]) } else { none }
   })
 
-  chains.follow_all(rules, stand_ins)
-    .filter(outcome => not (outcome.fate is :ends(target, _) and target.page.last() == "*"))
+  prove every page: Page { stand_ins.has(page) == is_stand_in(rules, page) }
+  outcomes = chains.follow_all(rules, stand_ins)
+  prove every outcome in outcomes {
+    has_no_one_end(rules, outcome.page)
+      == (outcome.fate is :ends(target, _) and target.page.last() == "*")
+  } by {
+    chains.fate_is_sure(rules, outcome.page, outcome.fate)
+  }
+
+  outcomes.filter(outcome => not (outcome.fate is :ends(target, _) and target.page.last() == "*"))
 }
 
 pub fn query_losers(rules: Rules) -> List<Rule> {
