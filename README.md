@@ -82,11 +82,13 @@ These hold of the functions that flatten the rules and find the problems, for an
 - Each prefix's stand-in, such as `/blog/*`, is followed too, and is left out only if its end keeps
   the `*`.
 - A rule that applies, and isn't among those that lose a query, passes on every visitor's query.
+- Of two rules for one address, the first applies. The conflicts and hidden pages that are found are
+  exactly those that there are.
 
 **Checked on every call:** the parts that urllib.parse splits an address into join up to exactly what
 was written, or the address is refused.
 
 **Only tested:** reading the files, resolving and normalizing addresses, handing the results from one
-step to the next, writing the CSV and the report, and the other
-warnings. The whole command is compared with a plain
+step to the next, and writing the CSV and the report.
+The whole command is compared with a plain
 model on generated maps, and run on maps of up to 40,000 rules, which take a few seconds.

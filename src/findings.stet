@@ -2,7 +2,7 @@
 import ./address { Address, Page, host_of }
 import ./browser { ends_at }
 import ./chains { Loop, Outcome, is_fate }
-import ./rules { Rule, Rules, redirected }
+import ./rules { Rule, Rules, redirected, rule_for }
 
 // Returns the addresses that each loop catches.
 pub fn loops(outcomes: [Outcome]) -> Map<Frozen<Loop>, List<Page>> {
@@ -129,18 +129,40 @@ pub fn query_losers(rules: Rules) -> List<Rule> {
       or every visitor: Address { redirected(visitor, rule.to).query == visitor.query }
   }
 
-  claim every rule in result { rule.to.query is not none }
+  claim every rule: Rule {
+    result.has(rule) == (rules.by_pattern.get(rule.from) == rule and rule.to.query is not none)
+  }
 
   rules.by_pattern.values().filter(rule => rule.loses_query())
 }
 
 pub data Overruled { loser: Rule, winner: Rule }
 
+pub spec fn is_overruled(written: [Rule], rules: Rules, pair: Overruled) -> Bool {
+  written.has(pair.loser)
+    and rules.by_pattern.get(pair.loser.from) == pair.winner
+    and Rule { ..pair.loser, line: pair.winner.line } != pair.winner
+}
+
 // Returns the rules that never apply, because an earlier one sends the same addresses elsewhere.
 pub fn overruled(written: [Rule], rules: Rules) -> List<Overruled> {
+  claim every pair: Overruled { result.has(pair) == is_overruled(written, rules, pair) }
+
   written
     .map(loser => Overruled { loser, winner: rules.by_pattern[loser.from] })
     .filter(
       pair => pair.loser.to != pair.winner.to or pair.loser.keeps_rest != pair.winner.keeps_rest
     )
+}
+
+pub data Hidden { page: Page, rule: Rule }
+
+// Returns the live pages that no visitor can reach, because a rule redirects them.
+pub fn hidden_pages(rules: Rules, site: Site) -> List<Hidden> {
+  claim every hidden: Hidden {
+    result.has(hidden)
+      == (site.live.has(hidden.page) and rule_for(rules, hidden.page) == hidden.rule)
+  }
+
+  site.live.keys().filter_map(page => Hidden { page, rule: try rules.winner(page) })
 }

@@ -50,8 +50,7 @@ fn run(options: Options) -> u8 {
     List<Page>()
   }
 
-  var rules = Rules.new()
-  for rule in written { rules.add(rule) }
+  rules = Rules.of(written)
   flat = flatten.flatten(rules, others)
   io.write_stdout(flatten.as_csv(flat.redirects)) catch e {
     return io.report(3, "flatten-redirects: the output is incomplete: {e}")

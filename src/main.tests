@@ -148,6 +148,13 @@ test "conflicting rules and hidden pages are reported" with scenarios {
   })
 }
 
+test "two rules conflict if only one keeps the rest of the path" with scenarios {
+  with_tool(() => {
+    expect flattened("/a/*,/b/*\n/a/*,/b\n").stderr
+      .contains("these rules applies\n  line 2: /a/* -> /b/*\n  line 3: /a/* -> /b\n")
+  })
+}
+
 fn refusal(message: Str) -> CommandResult {
   CommandResult { exit_code: 2, stderr: "flatten-redirects: {message}\n" }
 }

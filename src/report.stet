@@ -98,11 +98,9 @@ fn Writer.warnings(edit self, written: [Rule], rules: Rules, site: Site) {
     @line("  {@rule(pair.loser)}")
   }
 
-  for page in site.live {
-    if rules.winner(page) is some(rule) {
-      @line("hidden page: {@page(page)} is live, but this rule redirects it")
-      @line("  {@rule(rule)}")
-    }
+  for hidden in findings.hidden_pages(rules, site) {
+    @line("hidden page: {@page(hidden.page)} is live, but this rule redirects it")
+    @line("  {@rule(hidden.rule)}")
   }
 }
 

@@ -54,6 +54,25 @@ pub spec fn rule_for(rules: Rules, page: [Text]) -> Rule? {
 
 pub fn Rules.new() -> Rules { Rules {} }
 
+// Returns the rules that are in force.
+pub fn Rules.of(written: [Rule]) -> Rules {
+  // Of the rules for one pattern, the first applies.
+  claim every pattern: Pattern {
+    result.by_pattern.get(pattern) == written.first_where(rule => rule.from == pattern)
+  }
+
+  var rules = Rules.new()
+  for at, rule in written {
+    invariant every pattern: Pattern {
+      rules.by_pattern.get(pattern) == written[..at].first_where(each => each.from == pattern)
+    }
+
+    rules.add(rule)
+  }
+
+  rules
+}
+
 // Adds a rule, unless an earlier one has the same pattern.
 pub fn Rules.add(edit self, take rule: Rule) {
   claim @by_pattern.get(old rule.from) == ((old @by_pattern).get(old rule.from) else old rule)
