@@ -81,6 +81,8 @@ These hold of the functions that flatten the rules and find the problems, for an
   site's hosts. Those are the host of `--site`, and any that has a live page or a rule.
 - Each prefix's stand-in, such as `/blog/*`, is followed too, and is left out only if its end keeps
   the `*`.
+- A CSV reader finds a header and exactly those redirects in the text that's written: one for each
+  such address, and none for any other.
 - A rule that applies, and isn't among those that lose a query, passes on every visitor's query.
 - Of two rules for one address, the first applies. The conflicts and hidden pages that are found are
   exactly those that there are.
@@ -89,6 +91,6 @@ These hold of the functions that flatten the rules and find the problems, for an
 was written, or the address is refused.
 
 **Only tested:** reading the files, resolving and normalizing addresses, handing the results from one
-step to the next, and writing the CSV and the report.
+step to the next, and writing the report.
 The whole command is compared with a plain
 model on generated maps, and run on maps of up to 40,000 rules, which take a few seconds.

@@ -89,7 +89,26 @@ pub fn host(page: [Text]) -> Text {
   if authority.ends_with("]") { authority } else { authority.cut_last(':').0 }
 }
 
+pub spec fn url_of(address: Address) -> [u8] {
+  opaque
+  query = if address.query is some(text) { "?" + text } else { "" }
+  fragment = if address.fragment is some(text) { "#" + text } else { "" }
+  address.page.join("/") + query + fragment
+}
+
+// Whoever cuts the URL up as a browser does gets the same page, query and fragment.
+pub proof fn url_reads_back(address: Address) {
+  require not address.page.join("/").has('?'), not address.page.join("/").has('#')
+  require not (address.query is some(text) and text.has('#'))
+  claim url_of(address).cut('#').1 == address.fragment
+  claim url_of(address).cut('#').0.cut('?') == (address.page.join("/"), address.query)
+
+  unfold url_of(address)
+}
+
 pub fn Address.text(self) -> Text {
+  claim result == url_of(self)
+
   Parts {
     scheme: none,
     authority: none,

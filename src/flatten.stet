@@ -1,6 +1,6 @@
 // Lists the old addresses, and makes a single-hop redirect for each.
 import csv
-import ./address { Address, Page, page_text }
+import ./address { Address, Page, page_text, url_of }
 import ./browser { Hops, is_endless }
 import ./chains { Outcome, is_fate, is_shortcut }
 import ./rules { Rules, rule_for }
@@ -35,6 +35,11 @@ pub fn flatten(rules: Rules, others: [Page]) -> Flattened {
     }
   }
 
+  // Nothing else is flattened, and nothing is flattened twice.
+  claim every outcome in result.outcomes { is_listed(rules, others, outcome.page) }
+  claim every redirect in result.redirects { is_listed(rules, others, redirect.from) }
+  claim result.redirects.all_distinct(redirect => redirect.from)
+
   outcomes = chains.follow_all(rules, old_pages(rules, others))
   prove every outcome in outcomes {
     if outcome.fate is :ends(target, hops) {
@@ -48,6 +53,7 @@ pub fn flatten(rules: Rules, others: [Page]) -> Flattened {
     }
   }
 
+  proof pages_stay_distinct(outcomes)
   Flattened { outcomes, redirects: outcomes.filter_map(outcome => redirect_for(outcome)) }
 }
 
@@ -59,6 +65,7 @@ pub spec fn is_listed(rules: Rules, others: [Page], page: Page) -> Bool {
 
 fn old_pages(rules: Rules, others: [Page]) -> List<Page> {
   claim every page: Page { result.has(page) == is_listed(rules, others, page) }
+  claim result.all_distinct(page => page)
 
   var pages = Set<Page>()
   for pattern, _ in rules.by_pattern {
@@ -77,13 +84,55 @@ fn redirect_for(outcome: Outcome) -> Redirect? {
   }
 }
 
+proof fn pages_stay_distinct(outcomes: [Outcome]) {
+  require outcomes.all_distinct(outcome => outcome.page)
+  claim outcomes
+    .filter_map(outcome => redirect_for(outcome))
+    .all_distinct(redirect => redirect.from)
+  decreases outcomes.size
+
+  if outcomes.last() is some(last) {
+    earlier = outcomes[..outcomes.size - 1]
+    pages_stay_distinct(earlier)
+    prove every redirect in earlier.filter_map(outcome => redirect_for(outcome)) {
+      redirect.from != last.page
+    }
+  }
+}
+
+// The rows are a header, and then each redirect in order, and nothing else.
+pub spec fn are_rows_of(rows: [List<Text>], all: [Redirect]) -> Bool {
+  rows.size == 1 + all.size and rows[0] == ["from", "to"] and every at, redirect in all {
+    rows[1 + at] == [redirect.from.join("/"), url_of(redirect.to)]
+  }
+}
+
 // The result can be read back as rules.
 pub fn as_csv(all: [Redirect]) -> Text {
+  // **A CSV reader finds exactly these redirects,** whatever commas and quotes they have.
+  claim are_rows_of(csv.rows(result, ','), all)
+
   var writer = csv.Writer.for_programs(',', line_ending: :lf)
   writer.write_row(["from", "to"])
-  for redirect in all {
-    writer.write_row([page_text(redirect.from), redirect.to.text()])
+  spec var rows: List<List<Text>> = [["from", "to"]]
+  proof csv.written_table_grows(writer.pending_text(), "", rows, 0, writer)
+  for at, redirect in all {
+    invariant has_written(writer, rows) and are_rows_of(rows, all[..at])
+
+    row = [page_text(redirect.from), redirect.to.text()]
+    spec before = writer.pending_text()
+    writer.write_row(row)
+    spec rows = rows + [row]
+    proof csv.written_table_grows(writer.pending_text(), before, rows, 1 + at, writer)
   }
 
+  proof csv.written_table_reads_back(writer.pending_text(), rows, ',', false)
   writer.take_text()
+}
+
+spec fn has_written(writer: csv.Writer, rows: [List<Text>]) -> Bool {
+  writer.separator_byte() == ','
+    and not writer.escapes_formulas()
+    and csv.is_written_table(writer.pending_text(), rows, ',', false)
+    and every row in rows { row.size == 2 }
 }
