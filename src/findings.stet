@@ -38,8 +38,8 @@ pub spec fn is_own_host(home: [Text], live: [Page], rules: Rules, host: [u8]) ->
 
 pub fn Site.new(home: Page, live: [Page], rules: Rules) -> Site {
   claim every page: Page { result.live.has(page) == live.has(page) }
-  claim every host: Text {
-    result.hosts.has(host) == is_own_host(home, live, rules, host)
+  claim every page: Page {
+    result.hosts.has(host_of(page)) == is_own_host(home, live, rules, host_of(page))
   }
 
   var hosts = Set.of(live.map(page => address.host(page)))

@@ -4,6 +4,14 @@ import csv
 import ./address { Address, AddressError, Page }
 import ./rules { Pattern, Rule }
 
+// All that the user gave the command.
+pub data Input {
+  home: Page,           // The root of --site.
+  written: List<Rule>,  // Every rule of the file, even one that's overruled.
+  live: List<Page>,
+  others: List<Page>,  // The old addresses in --old.
+}
+
 pub data Mistake { line: Int, message: Text }
 pub data Mistakes { all: List<Mistake> }
 

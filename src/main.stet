@@ -6,7 +6,7 @@ import io
 import system
 import ./address { Page }
 import ./flatten
-import ./inputs { Mistakes }
+import ./inputs { Input, Mistakes }
 import ./report { Report }
 import ./rules { Rules }
 
@@ -40,23 +40,28 @@ fn read_file<T: Owned>(file: cli.File, parse: fn(Str) -> T fails Mistakes) -> T 
   }
 }
 
-fn run(options: Options) -> u8 {
-  site = read_site(options.site)
-  written = read_file(options.rules, text => inputs.read_rules(text, site))
-  live = read_file(options.live, text => inputs.read_pages(text, site))
+fn read_input(options: Options) -> Input {
+  home = read_site(options.site)
+  written = read_file(options.rules, text => inputs.read_rules(text, home))
+  live = read_file(options.live, text => inputs.read_pages(text, home))
   others = if options.old is some(file) {
-    read_file(file, text => inputs.read_pages(text, site))
+    read_file(file, text => inputs.read_pages(text, home))
   } else {
     List<Page>()
   }
 
-  rules = Rules.of(written)
-  flat = flatten.flatten(rules, others)
+  Input { home, written, live, others }
+}
+
+fn run(options: Options) -> u8 {
+  input = read_input(options)
+  rules = Rules.of(input.written)
+  flat = flatten.flatten(rules, input.others)
   io.write_stdout(flatten.as_csv(flat.redirects)) catch e {
     return io.report(3, "flatten-redirects: the output is incomplete: {e}")
   }
 
-  found = Report.new(site, written, rules, live, flat.outcomes)
+  found = Report.new(input, rules, flat.outcomes)
   io.print_error(found.text)
   if found.is_broken { 1 } else { 0 }
 }

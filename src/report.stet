@@ -1,35 +1,29 @@
 // Writes the findings for a person to read.
 import ./address { Address, Page }
-import ./chains { Loop, Outcome }
+import ./chains { Outcome }
 import ./findings { Site }
+import ./inputs { Input }
 import ./rules { Rule, Rules }
+import ./survey { Finding, are_the_outcomes }
 
 pub data Report {
   text: Text,
   is_broken: Bool,  // There's a loop or a dead end.
 }
 
-// `written` is every rule of the file, and `rules` those that are in force.
-pub fn Report.new(
-  home: Page,
-  written: [Rule],
-  rules: Rules,
-  live: [Page],
-  listed: [Outcome],
-) -> Report {
-  site = Site.new(home, live, rules)
-  outcomes = listed + findings.unlisted_outcomes(rules)
-  loops = findings.loops(outcomes)
-  dead_ends = findings.dead_ends(outcomes, site)
-  by_line = Map.of(written, rule => (rule.line, rule))
+pub fn Report.new(input: Input, rules: Rules, listed: [Outcome]) -> Report {
+  proved require are_the_outcomes(input, rules, listed)
 
-  var out = Writer { home }
-  for found, caught in loops { out.loop_found(found, caught, by_line) }
-  for end, stranded in dead_ends { out.dead_end(end, stranded) }
-  out.warnings(written, rules, site)
-  out.line(summary(listed, loops.size, dead_ends.size))
-  for caveat in caveats(listed, rules, site) { out.line(caveat) }
-  Report { text: out.lines.join("\n"), is_broken: not loops.is_empty() or not dead_ends.is_empty() }
+  site = Site.new(input.home, input.live, rules)
+  found = survey.find_all(input, rules, site, listed)
+  loops = found.count(finding => finding is :loops(_, _))
+  dead_ends = found.count(finding => finding is :dead_end(_, _))
+
+  writer = Writer { home: input.home, by_line: Map.of(input.written, rule => (rule.line, rule)) }
+  lines = found.flat_map(finding => writer.entry(finding))
+    + [summary(listed, loops, dead_ends)]
+    + caveats(listed, rules, site)
+  Report { text: lines.join("\n"), is_broken: loops + dead_ends > 0 }
 }
 
 fn summary(listed: [Outcome], loops: Int, dead_ends: Int) -> Text {
@@ -60,47 +54,32 @@ fn caveats(listed: [Outcome], rules: Rules, site: Site) -> List<Text> {
   lines
 }
 
-type Writer { home: Page, lines: List<Text> = [] }
+type Writer { home: Page, by_line: Map<Int, Rule> }
 
-fn Writer.line(edit self, take text: Text) { @lines.push(text) }
-
-fn Writer.loop_found(edit self, found: Loop, caught: [Page], by_line: Map<Int, Rule>) {
-  @line(
-    if found.grows {
-      "loop: these rules make an address longer forever"
-    } else {
-      "loop: these rules go around forever"
+// Returns a heading, and the lines below it.
+fn Writer.entry(self, finding: Finding) -> List<Text> {
+  match finding {
+    :loops(found, caught) => {
+      verb = if found.grows { "make an address longer" } else { "go around" }
+      ["loop: these rules {verb} forever"]
+        + found.lines.map(line => @rule(@by_line[line]))
+        + caught.map(page => "  catches {@page(page)}")
     }
-  )
-
-  for line in found.lines { @line("  {@rule(by_line[line])}") }
-  for page in caught { @line("  catches {@page(page)}") }
-}
-
-fn Writer.dead_end(edit self, end: Page, stranded: [Page]) {
-  @line("dead end: {@page(end)} isn't live, and no rule redirects it")
-  for page in stranded {
-    if page != end { @line("  reached from {@page(page)}") }
-  }
-}
-
-// Each of these may be what the rule's author meant.
-fn Writer.warnings(edit self, written: [Rule], rules: Rules, site: Site) {
-  for rule in findings.query_losers(rules) {
-    verb = if rule.to.query == "" { "discards" } else { "replaces" }
-    @line("lost query: this rule {verb} the visitor's query")
-    @line("  {@rule(rule)}")
-  }
-
-  for pair in findings.overruled(written, rules) {
-    @line("conflict: only the first of these rules applies")
-    @line("  {@rule(pair.winner)}")
-    @line("  {@rule(pair.loser)}")
-  }
-
-  for hidden in findings.hidden_pages(rules, site) {
-    @line("hidden page: {@page(hidden.page)} is live, but this rule redirects it")
-    @line("  {@rule(hidden.rule)}")
+    :dead_end(end, stranded) => ["dead end: {@page(end)} isn't live, and no rule redirects it"]
+      + stranded.filter(page => page != end).map(page => "  reached from {@page(page)}")
+    :lost_query(rule) => {
+      verb = if rule.to.query == "" { "discards" } else { "replaces" }
+      ["lost query: this rule {verb} the visitor's query", @rule(rule)]
+    }
+    :conflict(pair) => [
+      "conflict: only the first of these rules applies",
+      @rule(pair.winner),
+      @rule(pair.loser),
+    ]
+    :hidden(hidden) => [
+      "hidden page: {@page(hidden.page)} is live, but this rule redirects it",
+      @rule(hidden.rule),
+    ]
   }
 }
 
@@ -119,5 +98,5 @@ fn Writer.page(self, page: Page) -> Text { @address(Address { page }) }
 fn Writer.rule(self, rule: Rule) -> Text {
   from = if rule.from.is_prefix { rule.from.page + ["*"] } else { rule.from.page }
   to = if rule.keeps_rest { Address { ..rule.to, page: rule.to.page + ["*"] } } else { rule.to }
-  "line {rule.line}: {@page(from)} -> {@address(to)}"
+  "  line {rule.line}: {@page(from)} -> {@address(to)}"
 }

@@ -1,0 +1,156 @@
+// Gathers all the findings in one list, and says what each of them means of the user's input.
+import ./address { Page, host_of }
+import ./browser { ends_at, is_endless }
+import ./chains { Loop, Outcome, is_fate, is_to_blame }
+import ./findings {
+  Hidden, Overruled, Site, has_no_one_end, is_overruled, is_own_host, is_stand_in,
+}
+import ./flatten { is_listed }
+import ./inputs { Input }
+import ./rules { Rule, Rules, rule_for }
+
+pub type Finding =
+  | loops(found: Frozen<Loop>, caught: List<Page>)
+  | dead_end(end: Page, stranded: List<Page>)
+  | lost_query(Rule)
+  | conflict(Overruled)
+  | hidden(Hidden)
+
+// The addresses that the report speaks of.
+pub spec fn is_checked(input: Input, rules: Rules, page: Page) -> Bool {
+  opaque
+  is_listed(rules, input.others, page)
+    or (is_stand_in(rules, page) and not has_no_one_end(rules, page))
+}
+
+pub spec fn is_caught(input: Input, rules: Rules, page: Page) -> Bool {
+  is_checked(input, rules, page) and is_endless(rules, page)
+}
+
+pub spec fn is_stranded(input: Input, rules: Rules, page: Page, end: Page) -> Bool {
+  is_checked(input, rules, page)
+    and ends_at(rules, page, end)
+    and is_own_host(input.home, input.live, rules, host_of(end))
+    and not input.live.has(end)
+}
+
+pub spec fn is_true(input: Input, rules: Rules, finding: Finding) -> Bool {
+  match finding {
+    :loops(found, caught) => not caught.is_empty() and every page in caught {
+      is_caught(input, rules, page) and is_to_blame(rules, page, found)
+    }
+    :dead_end(end, stranded) => not stranded.is_empty()
+      and every page in stranded { is_stranded(input, rules, page, end) }
+    :lost_query(rule) => rules.by_pattern.get(rule.from) == rule and rule.to.query is not none
+    :conflict(pair) => is_overruled(input.written, rules, pair)
+    :hidden(hidden) => input.live.has(hidden.page) and rule_for(rules, hidden.page) == hidden.rule
+  }
+}
+
+pub spec fn has_every_loop(input: Input, rules: Rules, all: [Finding]) -> Bool {
+  every page: Page {
+    if is_caught(input, rules, page) {
+      any finding in all { finding is :loops(_, caught) and caught.has(page) }
+    }
+  }
+}
+
+pub spec fn has_every_dead_end(input: Input, rules: Rules, all: [Finding]) -> Bool {
+  every page: Page {
+    every end: Page {
+      if is_stranded(input, rules, page, end) {
+        any finding in all {
+          finding is :dead_end(named, stranded) and named == end and stranded.has(page)
+        }
+      }
+    }
+  }
+}
+
+pub spec fn has_every_warning(input: Input, rules: Rules, all: [Finding]) -> Bool {
+  every finding: Finding {
+    if finding is :lost_query(_) | :conflict(_) | :hidden(_) and is_true(input, rules, finding) {
+      all.has(finding)
+    }
+  }
+}
+
+// **Everything that's found is true, and nothing is missed.**
+pub spec fn are_the_findings(input: Input, rules: Rules, all: [Finding]) -> Bool {
+  (every finding in all { is_true(input, rules, finding) })
+    and has_every_loop(input, rules, all)
+    and has_every_dead_end(input, rules, all)
+    and has_every_warning(input, rules, all)
+}
+
+// `outcomes` has the fate of each listed address.
+pub spec fn are_the_outcomes(input: Input, rules: Rules, outcomes: [Outcome]) -> Bool {
+  (every outcome in outcomes { is_fate(rules, outcome.page, outcome.fate) }) and every page: Page {
+    outcomes.any(outcome => outcome.page == page) == is_listed(rules, input.others, page)
+  }
+}
+
+pub spec fn is_the_site(input: Input, rules: Rules, site: Site) -> Bool {
+  every page: Page {
+    site.live.has(page) == input.live.has(page)
+      and site.hosts.has(host_of(page)) == is_own_host(input.home, input.live, rules, host_of(page))
+  }
+}
+
+pub fn find_all(input: Input, rules: Rules, site: Site, listed: [Outcome]) -> List<Finding> {
+  proved require is_the_site(input, rules, site), are_the_outcomes(input, rules, listed)
+  claim are_the_findings(input, rules, result)
+
+  outcomes = listed + findings.unlisted_outcomes(rules)
+  prove are_checked(input, rules, outcomes)
+  loops(input, rules, outcomes)
+    + dead_ends(input, rules, site, outcomes)
+    + warnings(input, rules, site)
+}
+
+spec fn are_checked(input: Input, rules: Rules, outcomes: [Outcome]) -> Bool {
+  (every outcome in outcomes { is_fate(rules, outcome.page, outcome.fate) }) and every page: Page {
+    outcomes.any(outcome => outcome.page == page) == is_checked(input, rules, page)
+  }
+}
+
+fn loops(input: Input, rules: Rules, outcomes: [Outcome]) -> List<Finding> {
+  proved require are_checked(input, rules, outcomes)
+  claim has_every_loop(input, rules, result)
+  claim every finding in result { is_true(input, rules, finding) }
+
+  prove every outcome in outcomes {
+    is_endless(rules, outcome.page) == (outcome.fate is :loops(_))
+  } by {
+    chains.fate_is_sure(rules, outcome.page, outcome.fate)
+  }
+
+  findings.loops(outcomes).map((found, caught) => Finding.loops(found, caught))
+}
+
+fn dead_ends(input: Input, rules: Rules, site: Site, outcomes: [Outcome]) -> List<Finding> {
+  proved require is_the_site(input, rules, site), are_checked(input, rules, outcomes)
+  claim has_every_dead_end(input, rules, result)
+  claim every finding in result { is_true(input, rules, finding) }
+
+  prove every outcome in outcomes {
+    every end: Page {
+      ends_at(rules, outcome.page, end) == (outcome.fate is :ends(target, _) and target.page == end)
+    }
+  } by {
+    chains.fate_is_sure(rules, outcome.page, outcome.fate)
+  }
+
+  findings.dead_ends(outcomes, site).map((end, stranded) => Finding.dead_end(end, stranded))
+}
+
+// Each of these may be what the rule's author meant.
+fn warnings(input: Input, rules: Rules, site: Site) -> List<Finding> {
+  proved require is_the_site(input, rules, site)
+  claim has_every_warning(input, rules, result)
+  claim every finding in result { is_true(input, rules, finding) }
+
+  findings.query_losers(rules).map(rule => Finding.lost_query(rule))
+    + findings.overruled(input.written, rules).map(pair => Finding.conflict(pair))
+    + findings.hidden_pages(rules, site).map(hidden => Finding.hidden(hidden))
+}
