@@ -62,7 +62,7 @@ fn run(options: Options) -> u8 {
   }
 
   found = Report.new(input, rules, flat.outcomes)
-  io.print_error(found.text)
+  io.print_error(found.text())
   if found.is_broken { 1 } else { 0 }
 }
 

@@ -4,26 +4,119 @@ import ./chains { Outcome }
 import ./findings { Site }
 import ./inputs { Input }
 import ./rules { Rule, Rules }
-import ./survey { Finding, are_the_outcomes }
+import ./survey { Finding, are_the_findings, are_the_outcomes }
 
 pub data Report {
-  text: Text,
-  is_broken: Bool,  // There's a loop or a dead end.
+  findings: List<Finding>,
+  entries: List<List<Text>>,  // For each finding, a heading and the lines below it.
+  closing: List<Text>,        // The totals, and what wasn't checked.
+  is_broken: Bool,
+}
+
+// **The report has an entry for each problem that there is,** and for nothing else.
+pub spec fn is_the_report(input: Input, rules: Rules, report: Report) -> Bool {
+  are_the_findings(input, rules, report.findings)
+    and report.entries.size == report.findings.size
+    and every at, finding in report.findings { tells(report.entries[at], input.home, finding) }
+}
+
+// The entry says what kind of finding this is, and names its pages and the lines of its rules.
+pub spec fn tells(entry: [Text], home: Page, finding: Finding) -> Bool {
+  opaque
+  heading = entry.first() else return false
+  below = entry[1..]
+  match finding {
+    :loops(found, caught) => heading.starts_with("loop: ")
+      and heading.ends_with("longer forever") == found.grows
+      and below.size == found.lines.size + caught.size
+      and cites(below[..found.lines.size], found.lines)
+      and lists(below[found.lines.size..], "  catches ", home, caught)
+    :dead_end(end, stranded) => names(
+      heading,
+      "dead end: ",
+      home,
+      end,
+      " isn't live, and no rule redirects it",
+    ) and lists(below, "  reached from ", home, stranded.filter(page => page != end))
+    :lost_query(rule) => heading.starts_with("lost query: ") and cites(below, [rule.line])
+    :conflict(pair) =>
+      heading.starts_with("conflict: ") and cites(below, [pair.winner.line, pair.loser.line])
+    :hidden(hidden) => names(
+      heading,
+      "hidden page: ",
+      home,
+      hidden.page,
+      " is live, but this rule redirects it",
+    ) and cites(below, [hidden.rule.line])
+  }
+}
+
+pub spec fn cites(lines: [Text], numbers: [Int]) -> Bool {
+  lines.size == numbers.size
+    and every at, number in numbers { lines[at].starts_with("  line {number}: ") }
+}
+
+pub spec fn lists(lines: [Text], label: [u8], home: Page, pages: [Page]) -> Bool {
+  lines.size == pages.size and every at, page in pages { names(lines[at], label, home, page, "") }
+}
+
+// The line has the page's whole URL, or all of it but the site's origin.
+pub spec fn names(line: [u8], label: [u8], home: Page, page: Page, ending: [u8]) -> Bool {
+  url = page.join("/")
+  line == label + url + ending
+    or (home.first() is some(origin)
+      and url.starts_with(origin + "/")
+      and line == label + url[origin.size..] + ending)
 }
 
 pub fn Report.new(input: Input, rules: Rules, listed: [Outcome]) -> Report {
   proved require are_the_outcomes(input, rules, listed)
+  claim is_the_report(input, rules, result)
+  claim result.is_broken == survey.is_broken(input, rules)
 
   site = Site.new(input.home, input.live, rules)
   found = survey.find_all(input, rules, site, listed)
   loops = found.count(finding => finding is :loops(_, _))
   dead_ends = found.count(finding => finding is :dead_end(_, _))
+  proof survey.findings_show_breaks(input, rules, found)
 
   writer = Writer { home: input.home, by_line: Map.of(input.written, rule => (rule.line, rule)) }
-  lines = found.flat_map(finding => writer.entry(finding))
-    + [summary(listed, loops, dead_ends)]
-    + caveats(listed, rules, site)
-  Report { text: lines.join("\n"), is_broken: loops + dead_ends > 0 }
+  entries = found.map(finding => writer.entry(finding))
+  closing = [summary(listed, loops, dead_ends)] + caveats(listed, rules, site)
+  Report { findings: found, entries, closing, is_broken: loops + dead_ends > 0 }
+}
+
+pub fn Report.text(self) -> Text {
+  // Each entry is in the text, whole, and they all come before anything else.
+  claim every entry in @entries { result.contains(entry.join("\n")) }
+  claim result.starts_with(@entries.map(entry => entry.join("\n")).join("\n"))
+
+  paragraphs = @entries.map(entry => entry.join("\n")) + @closing
+  prove every at in 0..paragraphs.size { paragraphs.join("\n").contains(paragraphs[at]) } by {
+    join_keeps(paragraphs, "\n", at)
+  }
+
+  proof join_keeps(paragraphs, "\n", @entries.size)
+  paragraphs.join("\n")
+}
+
+proof fn join_keeps(parts: [[u8]], separator: [u8], at: Int) {
+  require 0 <= at <= parts.size
+  claim parts.join(separator).starts_with(parts[..at].join(separator))
+  claim at == parts.size or parts.join(separator).contains(parts[at])
+  decreases parts.size
+
+  if at < parts.size {
+    earlier = parts[..parts.size - 1]
+    join_keeps(earlier, separator, at)
+    if at == earlier.size {
+      prove appears_at(
+        parts.join(separator),
+        parts[at],
+        parts.join(separator).size - parts[at].size,
+      )
+    }
+  }
 }
 
 fn summary(listed: [Outcome], loops: Int, dead_ends: Int) -> Text {
@@ -55,9 +148,11 @@ fn caveats(listed: [Outcome], rules: Rules, site: Site) -> List<Text> {
 }
 
 type Writer { home: Page, by_line: Map<Int, Rule> }
+  claim every line, rule in @by_line { rule.line == line }
 
-// Returns a heading, and the lines below it.
 fn Writer.entry(self, finding: Finding) -> List<Text> {
+  claim tells(result, @home, finding)
+
   match finding {
     :loops(found, caught) => {
       verb = if found.grows { "make an address longer" } else { "go around" }
@@ -93,9 +188,15 @@ fn Writer.address(self, shown: Address) -> Text {
   }
 }
 
-fn Writer.page(self, page: Page) -> Text { @address(Address { page }) }
+fn Writer.page(self, page: Page) -> Text {
+  claim names(result, "", @home, page, "")
+
+  @address(Address { page })
+}
 
 fn Writer.rule(self, rule: Rule) -> Text {
+  claim result.starts_with("  line {rule.line}: ")
+
   from = if rule.from.is_prefix { rule.from.page + ["*"] } else { rule.from.page }
   to = if rule.keeps_rest { Address { ..rule.to, page: rule.to.page + ["*"] } } else { rule.to }
   "  line {rule.line}: {@page(from)} -> {@address(to)}"

@@ -83,6 +83,26 @@ pub spec fn are_the_findings(input: Input, rules: Rules, all: [Finding]) -> Bool
     and has_every_warning(input, rules, all)
 }
 
+// There's a loop or a dead end.
+pub spec fn is_broken(input: Input, rules: Rules) -> Bool {
+  any page: Page {
+    is_caught(input, rules, page) or any end: Page { is_stranded(input, rules, page, end) }
+  }
+}
+
+pub proof fn findings_show_breaks(input: Input, rules: Rules, all: [Finding]) {
+  require are_the_findings(input, rules, all)
+  claim is_broken(input, rules) == all.any(finding => finding is :loops(_, _) | :dead_end(_, _))
+
+  prove every finding in all {
+    if finding is :loops(_, caught) { is_caught(input, rules, caught[0]) }
+  }
+
+  prove every finding in all {
+    if finding is :dead_end(end, stranded) { is_stranded(input, rules, stranded[0], end) }
+  }
+}
+
 // `outcomes` has the fate of each listed address.
 pub spec fn are_the_outcomes(input: Input, rules: Rules, outcomes: [Outcome]) -> Bool {
   (every outcome in outcomes { is_fate(rules, outcome.page, outcome.fate) }) and every page: Page {
