@@ -7,8 +7,9 @@ import system
 import ./address { Page }
 import ./flatten
 import ./inputs { Input, Mistakes }
-import ./report { Report }
+import ./report { Report, is_the_report }
 import ./rules { Rules }
+import ./survey
 
 // Collapses chains of redirects into single hops.
 data Options {
@@ -54,6 +55,31 @@ fn read_input(options: Options) -> Input {
 }
 
 fn run(options: Options) -> u8 {
+  claim read_input.calls.size <= 1 and io.print_error.calls.size <= 1
+
+  // **What's printed is the proved redirects and the proved report,** unless the output is lost.
+  claim if succeeds and result != 3 {
+    any read_input(_) returned input {
+      rules = Rules.of(input.written)
+      io.printed() == flatten.as_csv(flatten.flatten(rules, input.others).redirects).bytes
+        and any Report.new(_, _, _) returned found {
+          is_the_report(input, rules, found) and io.print_error(found.text()) called
+        }
+    }
+  }
+
+  // **The exit code is 1 exactly when there's a loop or a dead end.**
+  claim if succeeds and result != 3 {
+    any read_input(_) returned input {
+      result == if survey.is_broken(input, Rules.of(input.written)) { 1 } else { 0 }
+    }
+  }
+
+  claim (succeeds and result == 3) == io.write_stdout failed _
+
+  // Only a mistake in the input is refused, and then nothing is printed.
+  claim if fails { read_input failed _ and io.printed() == "" }
+
   input = read_input(options)
   rules = Rules.of(input.written)
   flat = flatten.flatten(rules, input.others)
@@ -67,6 +93,14 @@ fn run(options: Options) -> u8 {
 }
 
 fn main() -> u8 {
+  claim run.calls.size <= 1
+  claim every run(_) returned code { result == code }
+  claim if run failed _ { result == 2 }
+  claim if result == 1 { run returned 1 }
+
+  // Nothing else writes to standard output, but for --help.
+  claim never uses Stdout except [run, cli.read, cli.report]
+
   options = cli.read<Options>("flatten-redirects") catch e { return cli.report(e) }
   run(options) catch e {
     for message in e.messages {

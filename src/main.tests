@@ -58,6 +58,15 @@ test "a sound map exits with 0" with scenarios {
   })
 }
 
+test "--old can be left out, and --site can't" with scenarios {
+  with_tool(() => {
+    _ = flattened("/a,/b\n", old_addresses: "/gone", live: "/b")
+    expect run_command("--site https://a.test rules live").exit_code == 0
+    result = run_command("rules live")
+    expect result.exit_code == 2 and result.stdout == "" and result.stderr.contains("--site")
+  })
+}
+
 test "each loop is reported once, with the addresses that it catches" with scenarios {
   with_tool(() => {
     result = flattened("/in,/b\n/a,/b\n/b,/a\n/docs/*,v2/*\n", old_addresses: "/docs/x")
