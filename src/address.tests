@@ -105,6 +105,49 @@ test "paths resolve as RFC 3986 says" (folders: List<Segment>, path: List<Segmen
   expect resolve("http://a/" + path_of(folders + segments)) == expected
 }
 
+// The address is kept whole, or refused for a character that a browser or urllib.parse would
+// change.
+fn expect_nothing_lost(text: Str) {
+  written = "/x{text}x"
+  read = read_relative(written, ["https://a.test", ""]) catch e {
+    expect match e {
+      :dropped(char) | :misread(char) =>
+        text.chars.any(each => each == char) and (char == '\\' or char.is_unsafe_to_print())
+      :bad_escape => text.has('%')
+      else => false
+    }
+
+    return
+  }
+
+  (before_fragment, fragment) = written.cut('#')
+  (path, query) = before_fragment.cut('?')
+  expect read.query == query and read.fragment == fragment
+  expect page_text(read.page).bytes.percent_decode()
+    == "https://a.test{path}".bytes.percent_decode()
+}
+
+test "no ASCII character disappears when an address is resolved, raw or escaped" {
+  for byte in u8(0)..128 {
+    for text in [
+      "{Char(byte)}",
+      "%{byte.hex(2)}",
+      "/x{Char(byte)}/",
+      "?{Char(byte)}",
+      "#{Char(byte)}",
+    ] {
+      expect_nothing_lost(text)
+    }
+  }
+}
+
+test "nor do the characters that url_parser.py uses as stand-ins" {
+  expect_nothing_lost(each("\u{2205}", "/\u{2205}/", "\u{ff1b}", "%E2%88%85", "%EF%BC%9B"))
+}
+
+// Dot segments are meant to disappear, and have their own test.
+test "nor does any other character" (text: Text) { expect_nothing_lost(text.replace("/", "/x")) }
+
 test "a host has no scheme or port" {
   expect host(read_full(each("http://a.test/b:c", "https://a.test:8")).page) == "a.test"
   expect host(read_full(each("http://[::1]", "http://[::1]:8")).page) == "[::1]"

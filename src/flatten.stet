@@ -11,6 +11,7 @@ pub data Flattened { outcomes: List<Outcome>, redirects: List<Redirect> }
 
 // Flattens the address that each rule names, and then the others.
 pub fn flatten(rules: Rules, others: [Page]) -> Flattened {
+  claim terminates
   claim every outcome in result.outcomes { is_fate(rules, outcome.page, outcome.fate) }
 
   // **A flattened redirect ends at exactly the address that the original chain reached.**

@@ -71,6 +71,7 @@ pub spec fn names(line: [u8], label: [u8], home: Page, page: Page, ending: [u8])
 
 pub fn Report.new(input: Input, rules: Rules, listed: [Outcome]) -> Report {
   proved require are_the_outcomes(input, rules, listed)
+  claim terminates
   claim is_the_report(input, rules, result)
   claim result.is_broken == survey.is_broken(input, rules)
 

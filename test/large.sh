@@ -37,3 +37,13 @@ flatten 1
 echo from,to | cmp - redirects
 test "$(grep -c '^loop:' report)" = 1
 test "$(grep -c '^  catches' report)" = 20001
+
+echo "One loop, whose lap uses its first rule 65,536 times"
+{
+  printf 'from,to\n/0/*,/*\n'
+  seq 1 16 | awk '{ print "/" $1 "/*,/" ($1 - 1) "/" ($1 - 1) "/*" }'
+  echo '/again/*,/16/again/*'
+} > rules
+flatten 1
+test "$(grep -c '^loop:' report)" = 1
+test "$(grep -c '^  line' report)" = 18
