@@ -44,7 +44,13 @@ pub fn Site.new(home: Page, live: [Page], rules: Rules) -> Site {
 
   var hosts = Set.of(live.map(page => address.host(page)))
   hosts.add(address.host(home))
-  for pattern, _ in rules.by_pattern { hosts.add(address.host(pattern.page)) }
+  for pattern, _ in rules.by_pattern {
+    // Without this, the proof is only found by luck.
+    invariant every host in hosts { is_own_host(home, live, rules, host) }
+
+    hosts.add(address.host(pattern.page))
+  }
+
   prove hosts.has(host_of(home))
   prove every page in live { hosts.has(host_of(page)) }
   prove every pattern, _ in rules.by_pattern { hosts.has(host_of(pattern.page)) }
