@@ -102,8 +102,6 @@ pub proof fn url_reads_back(address: Address) {
   require not (address.query is some(text) and text.has('#'))
   claim url_of(address).cut('#').1 == address.fragment
   claim url_of(address).cut('#').0.cut('?') == (address.page.join("/"), address.query)
-
-  unfold url_of(address)
 }
 
 pub fn Address.text(self) -> Text {

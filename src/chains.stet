@@ -97,8 +97,6 @@ pub proof fn fate_is_sure(rules: Rules, page: [Text], fate: Fate) {
   visit = Visit { page, query: none, fragment: none }
   if fate is :ends(target, hops) {
     shortcut_ends(rules, page, target, hops)
-    prove landing(rules, visit, hops) is some(last) and last.page == target.page
-    prove ends_at(rules, page, target.page)
     prove every other: Hops {
       if landing(rules, visit, other.count) is not none { other.count == hops }
     } by {
@@ -178,7 +176,6 @@ fn walk(rules: Rules, start: Page, known: Map<Page, Fate>, edit trail: List<Hop>
   var page = copy start, mark = 0, patience = 1
   loop {
     invariant is_trail(rules, start, trail) and page == page_after(start, trail, trail.size)
-
     invariant 0 <= mark <= trail.size and page == page_at(rules, start, trail.size)
     invariant every at, hop in trail { hop.from == page_at(rules, start, at) }
 
@@ -208,7 +205,6 @@ fn walk(rules: Rules, start: Page, known: Map<Page, Fate>, edit trail: List<Hop>
     if repeats(marked, page, rules.depth) {
       lines = from_lowest(trail[mark..].map(hop => hop.line))
       found = Loop { lines, grows: page.size > marked.size }
-      prove every at in mark..trail.size { line_at(rules, start, at) == trail[at].line }
       prove every at in mark..trail.size { found.lines.has(trail[at].line) }
       prove every line in found.lines {
         any at in mark..trail.size { trail[at].line == line }

@@ -42,19 +42,10 @@ pub fn Site.new(home: Page, live: [Page], rules: Rules) -> Site {
     result.hosts.has(host_of(page)) == is_own_host(home, live, rules, host_of(page))
   }
 
-  var hosts = Set.of(live.map(page => address.host(page)))
-  hosts.add(address.host(home))
-  for pattern, _ in rules.by_pattern {
-    // Without this, the proof is only found by luck.
-    invariant every host in hosts { is_own_host(home, live, rules, host) }
-
-    hosts.add(address.host(pattern.page))
-  }
-
-  prove hosts.has(host_of(home))
-  prove every page in live { hosts.has(host_of(page)) }
-  prove every pattern, _ in rules.by_pattern { hosts.has(host_of(pattern.page)) }
-  Site { live: Set.of(live), hosts }
+  hosts = [address.host(home)]
+    + live.map(page => address.host(page))
+    + rules.by_pattern.map((pattern, _) => address.host(pattern.page))
+  Site { live: Set.of(live), hosts: Set.of(hosts) }
 }
 
 pub fn Site.owns(self, page: Page) -> Bool { @hosts.has(address.host(page)) }

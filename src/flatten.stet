@@ -95,9 +95,6 @@ proof fn pages_stay_distinct(outcomes: [Outcome]) {
   if outcomes.last() is some(last) {
     earlier = outcomes[..outcomes.size - 1]
     pages_stay_distinct(earlier)
-    prove every redirect in earlier.filter_map(outcome => redirect_for(outcome)) {
-      redirect.from != last.page
-    }
   }
 }
 

@@ -93,31 +93,7 @@ pub fn Report.text(self) -> Text {
   claim result.starts_with(@entries.map(entry => entry.join("\n")).join("\n"))
 
   paragraphs = @entries.map(entry => entry.join("\n")) + @closing
-  prove every at in 0..paragraphs.size { paragraphs.join("\n").contains(paragraphs[at]) } by {
-    join_keeps(paragraphs, "\n", at)
-  }
-
-  proof join_keeps(paragraphs, "\n", @entries.size)
   paragraphs.join("\n")
-}
-
-proof fn join_keeps(parts: [[u8]], separator: [u8], at: Int) {
-  require 0 <= at <= parts.size
-  claim parts.join(separator).starts_with(parts[..at].join(separator))
-  claim at == parts.size or parts.join(separator).contains(parts[at])
-  decreases parts.size
-
-  if at < parts.size {
-    earlier = parts[..parts.size - 1]
-    join_keeps(earlier, separator, at)
-    if at == earlier.size {
-      prove appears_at(
-        parts.join(separator),
-        parts[at],
-        parts.join(separator).size - parts[at].size,
-      )
-    }
-  }
 }
 
 fn summary(listed: [Outcome], loops: Int, dead_ends: Int) -> Text {

@@ -62,14 +62,7 @@ pub fn Rules.of(written: [Rule]) -> Rules {
   }
 
   var rules = Rules.new()
-  for at, rule in written {
-    invariant every pattern: Pattern {
-      rules.by_pattern.get(pattern) == written[..at].first_where(each => each.from == pattern)
-    }
-
-    rules.add(rule)
-  }
-
+  for rule in written { rules.add(rule) }
   rules
 }
 

@@ -93,14 +93,6 @@ pub spec fn is_broken(input: Input, rules: Rules) -> Bool {
 pub proof fn findings_show_breaks(input: Input, rules: Rules, all: [Finding]) {
   require are_the_findings(input, rules, all)
   claim is_broken(input, rules) == all.any(finding => finding is :loops(_, _) | :dead_end(_, _))
-
-  prove every finding in all {
-    if finding is :loops(_, caught) { is_caught(input, rules, caught[0]) }
-  }
-
-  prove every finding in all {
-    if finding is :dead_end(end, stranded) { is_stranded(input, rules, stranded[0], end) }
-  }
 }
 
 // `outcomes` has the fate of each listed address.
@@ -122,7 +114,6 @@ pub fn find_all(input: Input, rules: Rules, site: Site, listed: [Outcome]) -> Li
   claim are_the_findings(input, rules, result)
 
   outcomes = listed + findings.unlisted_outcomes(rules)
-  prove are_checked(input, rules, outcomes)
   loops(input, rules, outcomes)
     + dead_ends(input, rules, site, outcomes)
     + warnings(input, rules, site)

@@ -17,13 +17,7 @@ proof fn no_new_segments(rules: Rules, start: [Text], hops: Int) {
   claim every segment in page_at(rules, start, hops) { segments(rules, start).has(segment) }
   decreases hops
 
-  if hops > 0 {
-    no_new_segments(rules, start, hops - 1)
-    if rule_for(rules, page_at(rules, start, hops - 1)) is some(rule) {
-      prove rules.by_pattern.values().has(rule)
-      prove every segment in rule.to.page { segments(rules, start).has(segment) }
-    }
-  }
+  if hops > 0 { no_new_segments(rules, start, hops - 1) }
 }
 
 // Lists every page that has at most `size` segments, all from `names`.
@@ -96,9 +90,7 @@ proof fn lap_closes(
 
   page = page_at(rules, start, first)
   head = head_of(rules, page)
-  prove heads.has(head) and height >= 0
   soon = first + 1 + hop_limit(heads.size - 1, rules.depth, rules.depth)
-  prove soon + hop_limit(heads.size, height - 1, rules.depth) <= last
   prove every at in first..=soon {
     if page_at(rules, start, at).size < page.size { has_lap_by(rules, start, last) }
   } by {
@@ -109,16 +101,10 @@ proof fn lap_closes(
     prove every at in first + 1..=soon {
       if head_of(rules, page_at(rules, start, at)) == head { has_lap_by(rules, start, last) }
     } by {
-      prove comes_back(page, page_at(rules, start, at), rules.depth)
       prove closes(rules, start, Lap { first, size: at - first })
     }
 
     if not has_lap_by(rules, start, last) and heads.find(head) is some(used) {
-      prove page_at(rules, start, first + 1).size <= page.size + rules.depth
-      prove every at in first + 1..=soon {
-        heads.without(used).has(head_of(rules, page_at(rules, start, at)))
-      }
-
       lap_closes(rules, start, first + 1, soon, heads.without(used), rules.depth)
     }
   }
@@ -139,7 +125,6 @@ proof fn lap_closes_in_time(rules: Rules, start: [Text]) {
     )
   }
 
-  unfold lap_limit(rules, start)
   lap_closes(rules, start, 0, last, all_heads(rules, start), start.size)
 }
 

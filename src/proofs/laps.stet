@@ -38,14 +38,6 @@ proof fn same_hop(rules: Rules, page: [Text], later: [Text], tail: [Text], other
   claim if step(rules, page).size >= rules.depth + tail.size {
     differ_by(step(rules, page), step(rules, later), tail, other, rules.depth)
   }
-
-  head = page[..page.size - tail.size]
-  prove every pattern, _ in rules.by_pattern { matches(pattern, page) == matches(pattern, later) }
-  prove rule_for(rules, later) == rule_for(rules, page)
-  if rule_for(rules, page) is some(rule) and rule.keeps_rest {
-    prove step(rules, page) == next_page(rule, head) + tail
-    prove step(rules, later) == next_page(rule, head) + other
-  }
 }
 
 // Each lap of a chain that changes its tail changes it in the same way.
@@ -71,7 +63,6 @@ proof fn tails_recur(rules: Rules, start: [Text], lap: Lap, tail: [Text], other:
   if at > lap.first {
     tails_recur(rules, start, lap, tail, other, at - 1)
     if at > lap.first + lap.size { tails_recur(rules, start, lap, tail, other, at - lap.size) }
-    prove page_at(rules, start, at).size >= rules.depth + tail.size
     same_hop(
       rules,
       page_at(rules, start, at - 1),
@@ -95,13 +86,12 @@ proof fn lap_recurs(rules: Rules, start: [Text], lap: Lap, at: Int) {
 
   first = page_at(rules, start, lap.first)
   last = page_at(rules, start, lap.first + lap.size)
-  if first == last {
-    browser.hops_add_up(rules, start, lap.first, at - lap.first)
-    browser.hops_add_up(rules, start, lap.first + lap.size, at - lap.first)
-  } else {
+  if first != last {
     tail = first[rules.depth..]
     other = last[rules.depth..]
     tails_recur(rules, start, lap, tail, other, lap.first + lap.size)
+
+    // The last page ends in both tails, so if they were the same size, it would be the first page.
     prove other.size > tail.size
     tails_recur(rules, start, lap, tail, other, at)
     same_hop(rules, page_at(rules, start, at), page_at(rules, start, at + lap.size), tail, other)
@@ -150,10 +140,6 @@ proof fn lap_is_loop(rules: Rules, start: [Text], lap: Lap, found: Loop) {
     lap_recurs(rules, start, lap, lap.first + at)
   }
 
-  prove every at in lap.first..last {
-    line_at(rules, start, at) == line_at(rules, page, at - lap.first)
-  }
-
   prove every hops: Hops {
     if hops.count >= 0 {
       recurs(
@@ -164,8 +150,6 @@ proof fn lap_is_loop(rules: Rules, start: [Text], lap: Lap, found: Loop) {
       )
     }
   } by {
-    browser.hops_add_up(rules, start, last, hops.count)
-    browser.hops_add_up(rules, start, last, hops.count + lap.size)
     lap_recurs(rules, start, lap, last + hops.count)
   }
 
@@ -196,10 +180,6 @@ proof fn lap_leads_back(rules: Rules, page: [Text], lap: Lap, found: Loop) {
     browser.hops_add_up(rules, page, 1, at)
   }
 
-  prove every at in lap.first + 1..lap.first + 1 + lap.size {
-    line_at(rules, page, at) == line_at(rules, next, at - 1)
-  }
-
   prove every hops: Hops {
     if hops.count > lap.first {
       recurs(
@@ -213,11 +193,5 @@ proof fn lap_leads_back(rules: Rules, page: [Text], lap: Lap, found: Loop) {
     before = Hops { count: hops.count - 1 }
     browser.hops_add_up(rules, page, 1, before.count)
     browser.hops_add_up(rules, page, 1, before.count + lap.size)
-    prove recurs(
-      rules,
-      page_at(rules, next, before.count),
-      page_at(rules, next, before.count + lap.size),
-      found.grows,
-    )
   }
 }
