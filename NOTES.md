@@ -20,6 +20,9 @@
 4. Every other listed old address that a rule matches gets a redirect, and it takes a single hop.
 5. No character of an address disappears unnoticed.
 6. Every dead end, and every rule that loses a visitor's query, is reported.
+7. The report raises no false alarm, and blames a loop on exactly the rules that go around.
+8. Once the redirects are printed, the exit code is 1 exactly when there's a loop or a dead end.
+9. Following a chain always finishes.
 
 ## Other rules
 - A prefix is whole folders: `/blog/*` matches `/blog/` and all below it, but not `/blog`. A `*`
@@ -40,5 +43,7 @@
   another host gets its redirect, and is counted as not checked.
 - A listed old address that no rule matches gets no redirect. It's a dead end unless it's live, or
   on another host.
+- A loop is reported once, wherever it's entered, with its rules in the order that they're met, from
+  the lowest line.
 - In the report, `/blog/*` stands for the addresses under a prefix that nobody listed.
 - There's no limit on a chain's length.

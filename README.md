@@ -27,9 +27,9 @@ it. So it can be relative, and a path stays on the scheme and host of `from`: in
     /faq,/help
     /help,/faq
 
-`/blog/*` is a prefix rule. If `to` ends in `/*` too, the rest of the path is kept. A visitor's query
-and fragment are carried along, unless `to` has its own. An exact rule beats a prefix rule, and a
-longer prefix beats a shorter one.
+`/blog/*` is a prefix rule. If `to` ends in `/*` too, the rest of the path is kept. A visitor's
+query and fragment are carried along, unless `to` has its own. An exact rule beats a prefix rule,
+and a longer prefix beats a shorter one.
 
 The single hops go to standard output, in the same format:
 
@@ -67,30 +67,50 @@ redirects, so mend any loops, and keep your prefix rules beside it.
 | 3 | The output couldn't be written. |
 
 ## What's proved
-These hold of the functions that flatten the rules and find the problems, for any rules.
+The proofs start from the rules and pages as they've been read, whatever those are, and end at the
+text that's printed and the exit code. src/browser.stet says what they take a browser to do.
+
+**The redirects**
 - A flattened redirect ends at exactly the address that its chain reached, whatever query and
   fragment the visitor has, and no rule redirects that address again.
-- At every hop, an exact rule beats a prefix rule, and a longer prefix beats a shorter one.
-- An address caught in a loop is never given a destination, and is among the loops that are found.
-  Every chain that's called a loop really never ends, including one that grows without repeating.
-- A loop is blamed on exactly the rules that the visitor goes around forever, and not on those that
-  lead into it. It's said to make the address longer only if every lap does.
-- Following a chain always finishes, though there's no limit on hops. That doesn't say how soon.
-- Every other listed address that a rule matches gets a redirect.
-- An address is among the dead ends exactly when it ends at a page that isn't live, on one of the
-  site's hosts. Those are the host of `--site`, and any that has a live page or a rule.
-- Each prefix's stand-in, such as `/blog/*`, is followed too, and is left out only if its end keeps
-  the `*`.
-- A CSV reader finds a header and exactly those redirects in the text that's written: one for each
-  such address, and none for any other.
-- A rule that applies, and isn't among those that lose a query, passes on every visitor's query.
-- Of two rules for one address, the first applies. The conflicts and hidden pages that are found are
+- At every hop, an exact rule beats a prefix rule, and a longer prefix beats a shorter one. Of two
+  rules for one address, the first applies.
+- An address caught in a loop is never given a destination. Every other listed address that a rule
+  matches gets one redirect, and nothing else gets any.
+- A CSV reader finds a header and exactly those redirects in what's printed, each as a whole URL.
+
+**The report** covers the listed addresses, and a stand-in such as `/blog/*` for each prefix. A
+stand-in is left out if its end keeps the `*`, as each address then has its own end. Nothing is
+proved of other addresses under a prefix, so list those that matter in `--old`.
+- An address is reported as caught in a loop exactly when its chain never ends, including one that
+  grows without repeating.
+- A loop names the lines of exactly the rules that go around forever, and not those that lead into
+  it. It's said to make an address longer if every lap does, and otherwise the addresses repeat.
+- An address is reported under a dead end exactly when it ends at that page, the page isn't live,
+  and its host is the site's: that of `--site`, or one with a live page or a rule.
+- A rule that applies is reported as losing the query exactly when its target has its own. Every
+  other one passes on every visitor's query. The conflicts and hidden pages that are reported are
   exactly those that there are.
+- Each of these is printed, with its pages and its rules' line numbers.
 
-**Checked on every call:** the parts that urllib.parse splits an address into join up to exactly what
-was written, or the address is refused.
+**The command**
+- The exit code is 3 exactly when writing the redirects fails. Otherwise, once the input is read,
+  it's 1 if one of those addresses has a loop or a dead end, and 0 if none does. If the input is
+  refused, it's 2, and no redirect is printed.
+- Flattening and reporting always finish, though there's no limit on hops. That doesn't say how
+  soon, or rule out a crash. Prefix rules can be made to double a chain's length with each rule, and
+  about 25 of those could use up the memory.
 
-**Only tested:** reading the files, resolving and normalizing addresses, handing the results from one
-step to the next, and writing the report.
-The whole command is compared with a plain
-model on generated maps, and run on maps of up to 40,000 rules, which take a few seconds.
+**Checked on every call:** the parts that urllib.parse splits an address into join up to exactly
+what was written, or the address is refused.
+
+**Only tested:**
+- Reading the command line and the files, and which line each rule is on.
+- Resolving and normalizing addresses. That includes losing no character there, and leaving no `?`
+  or `#` in a path, which a printed URL needs to be read back.
+- In the report, the text of a rule after its line number, the order, the totals and the notes below
+  them, and that each loop is listed just once.
+
+All that the command prints is compared with a plain model's, on generated maps with several
+schemes, hosts and ports, relative targets and escapes. It's also run on maps of up to 40,000 rules,
+which take a few seconds.
