@@ -67,6 +67,24 @@ test "--old can be left out, and --site can't" with scenarios {
   })
 }
 
+test "every --old file is flattened" with scenarios {
+  with_tool(() => {
+    _ = flattened("/b/*,/n/*\n", old_addresses: "/b/1", live: "/n/\n/n/2")
+    write_file("more", "/b/2")
+    result = run_command("--site https://a.test --old old --old more rules live")
+    expect short(result.stdout) == "from,to\n/b/,/n/\n/b/1,/n/1\n/b/2,/n/2\n"
+    expect result.exit_code == 1 and result.stderr.starts_with("dead end: /n/1 ")
+  })
+}
+
+test "a second --site is refused" with scenarios {
+  with_tool(() => {
+    _ = flattened("/a,/b\n")
+    result = run_command("--site https://a.test --site https://www.a.test rules live")
+    expect result.exit_code == 2 and result.stdout == "" and result.stderr.contains("--site")
+  })
+}
+
 test "each loop is reported once, with the addresses that it catches" with scenarios {
   with_tool(() => {
     result = flattened("/in,/b\n/a,/b\n/b,/a\n/docs/*,v2/*\n", old_addresses: "/docs/x")
