@@ -210,16 +210,29 @@ test "output that's lost is a failure" with scenarios {
   })
 }
 
-test "all that's printed, and the exit code, are the model's" (generated: model.Input)
-    with scenarios {
+// Spreads the old addresses over as many --old files as it takes.
+fn run_on(input: model.Input, old_per_file: Int) -> CommandResult {
+  write_file("rules", "from,to\n" + input.redirects.map(redirect => redirect.row()).join(""))
+  write_file("live", model.list_file(input.live))
+  var command = "--site https://a.test rules live"
+  for index, spots in input.others.chunks(old_per_file) {
+    write_file("old{index}", model.list_file(spots))
+    command.add(" --old old{index}")
+  }
+
+  run_command(command)
+}
+
+type PerFile = Int where 1 <= it <= 20
+
+test "all that's printed, and the exit code, are the model's" (
+  generated: model.Input,
+  old_per_file: PerFile,
+) with scenarios {
   input = each(generated, generated.at_home())
   expected = command_model.printed_for(input)
   with_tool(() => {
-    result = flattened(
-      input.redirects.map(redirect => redirect.row()).join(""),
-      old_addresses: model.list_file(input.others),
-      live: model.list_file(input.live),
-    )
+    result = run_on(input, old_per_file)
     expect result.stdout == expected.stdout
     expect result.stderr == expected.stderr
     expect result.exit_code == expected.exit_code
