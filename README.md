@@ -56,8 +56,8 @@ The report goes to standard error:
     Addresses that weren't listed still need your prefix rules.
 
 The old addresses are those in the `from` column. To flatten more, such as the pages under a prefix
-that an old sitemap has, list them in a file and add `--old FILE`. The output has only exact
-redirects, so mend any loops, and keep your prefix rules beside it.
+that an old sitemap has, list them in a file and add `--old FILE`, once for each file. The output
+has only exact redirects, so mend any loops, and keep your prefix rules beside it.
 
 | Exit code | Meaning |
 |-|-|

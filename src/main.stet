@@ -1,4 +1,4 @@
-// flatten-redirects --site URL [--old FILE] RULES LIVE
+// flatten-redirects --site URL [--old FILE]... RULES LIVE
 //
 // Prints a single-hop redirect for every listed old address, and a report on standard error.
 import cli
@@ -13,10 +13,10 @@ import ./survey
 
 // Collapses chains of redirects into single hops.
 data Options {
-  rules: cli.File,  // a CSV file with the columns from,to. End a path with /* for a prefix
-  live: cli.File,   // the pages that exist, one on each line
-  site: Text,       // the site that paths belong to, such as https://example.com
-  old: cli.File?,   // more old addresses to flatten, one on each line
+  rules: cli.File,      // a CSV file with the columns from,to. End a path with /* for a prefix
+  live: cli.File,       // the pages that exist, one on each line
+  site: Text,           // the site that paths belong to, such as https://example.com
+  old: List<cli.File>,  // more old addresses to flatten, one on each line
 }
 
 Options is cli.Cli {
@@ -45,12 +45,7 @@ fn read_input(options: Options) -> Input {
   home = read_site(options.site)
   written = read_file(options.rules, text => inputs.read_rules(text, home))
   live = read_file(options.live, text => inputs.read_pages(text, home))
-  others = if options.old is some(file) {
-    read_file(file, text => inputs.read_pages(text, home))
-  } else {
-    List<Page>()
-  }
-
+  others = options.old.flat_map(file => read_file(file, text => inputs.read_pages(text, home)))
   Input { home, written, live, others }
 }
 
@@ -101,7 +96,10 @@ fn main() -> u8 {
   // Nothing else writes to standard output, but for --help.
   claim never uses Stdout except [run, cli.read, cli.report]
 
-  options = cli.read<Options>("flatten-redirects") catch e { return cli.report(e) }
+  options = cli.read<Options>("flatten-redirects", reject_repeats: true) catch e {
+    return cli.report(e)
+  }
+
   run(options) catch e {
     for message in e.messages {
       Log.line("flatten-redirects: {system.unquoted_line(message)}")
