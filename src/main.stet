@@ -4,6 +4,7 @@
 import cli
 import io
 import system
+import unix { Stderr }
 import ./address { Page }
 import ./flatten
 import ./inputs { Input, Mistakes }
@@ -58,7 +59,7 @@ fn run(options: Options) -> u8 {
       rules = Rules.of(input.written)
       io.printed() == flatten.as_csv(flatten.flatten(rules, input.others).redirects).bytes
         and any Report.new(_, _, _) returned found {
-          is_the_report(input, rules, found) and io.print_error(found.text()) called
+          is_the_report(input, rules, found) and Stderr.write(found.text() + "\n") returned :done
         }
     }
   }
@@ -70,7 +71,7 @@ fn run(options: Options) -> u8 {
     }
   }
 
-  claim (succeeds and result == 3) == io.write_stdout failed _
+  claim (succeeds and result == 3) == (io.write_stdout failed _ or Stderr.write returned :failed(_))
 
   // Only a mistake in the input is refused, and then nothing is printed.
   claim if fails { read_input failed _ and io.printed() == "" }
