@@ -21,7 +21,8 @@
 5. No character of an address disappears unnoticed.
 6. Every dead end, and every rule that loses a visitor's query, is reported.
 7. The report raises no false alarm, and blames a loop on exactly the rules that go around.
-8. Once the redirects are printed, the exit code is 1 exactly when there's a loop or a dead end.
+8. Once the redirects and the report are printed, the exit code is 1 exactly when there's a loop or
+   a dead end. If either couldn't be written, it's 3.
 9. Following a chain always finishes.
 
 ## Other rules

@@ -64,7 +64,7 @@ has only exact redirects, so mend any loops, and keep your prefix rules beside i
 | 0 | There are no loops or dead ends. There may be warnings, such as a lost query. |
 | 1 | There's a loop or a dead end. The redirects are still printed. |
 | 2 | An input has a mistake, such as a tab that urllib.parse would silently drop. Nothing is flattened. |
-| 3 | The output couldn't be written. |
+| 3 | The redirects or the report couldn't be written. |
 
 ## What's proved
 The proofs start from the rules and pages as they've been read, whatever those are, and end at the
@@ -94,9 +94,9 @@ proved of other addresses under a prefix, so list those that matter in `--old`.
 - Each of these is printed, with its pages and its rules' line numbers.
 
 **The command**
-- The exit code is 3 exactly when writing the redirects fails. Otherwise, once the input is read,
-  it's 1 if one of those addresses has a loop or a dead end, and 0 if none does. If the input is
-  refused, it's 2, and no redirect is printed.
+- The exit code is 3 exactly when writing the redirects or the report fails. Otherwise, once the
+  input is read, it's 1 if one of those addresses has a loop or a dead end, and 0 if none does. If
+  the input is refused, it's 2, and no redirect is printed.
 - Flattening and reporting always finish, though there's no limit on hops. That doesn't say how
   soon, or rule out a crash. Prefix rules can be made to double a chain's length with each rule, and
   about 25 of those could use up the memory.

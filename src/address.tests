@@ -120,6 +120,7 @@ fn expect_nothing_lost(text: Str) {
     return
   }
 
+  expect not read.text().chars.any(char => char.is_unsafe_to_print())
   (before_fragment, fragment) = written.cut('#')
   (path, query) = before_fragment.cut('?')
   expect read.query == query and read.fragment == fragment

@@ -51,7 +51,7 @@ fn read_input(options: Options) -> Input {
 }
 
 fn run(options: Options) -> u8 {
-  claim read_input.calls.size <= 1 and io.print_error.calls.size <= 1
+  claim read_input.calls.size <= 1 and Stderr.write.calls.size <= 1
 
   // **What's printed is the proved redirects and the proved report,** unless the output is lost.
   claim if succeeds and result != 3 {
@@ -84,7 +84,10 @@ fn run(options: Options) -> u8 {
   }
 
   found = Report.new(input, rules, flat.outcomes)
-  io.print_error(found.text())
+
+  // io.print_error would ignore a failure. There's nothing for it to escape, since an address with
+  // a control character is refused.
+  if Stderr.write(found.text() + "\n") is :failed(_) { return 3 }
   if found.is_broken { 1 } else { 0 }
 }
 
