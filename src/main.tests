@@ -182,6 +182,18 @@ test "two rules conflict if only one keeps the rest of the path" with scenarios 
   })
 }
 
+test "a rule on another origin is quoted with its whole target" with scenarios {
+  with_tool(() => {
+    report = flattened(
+      "http://a.test/*,https://a.test/*\n/z,http://a.test/z\n"
+        + "https://x.test/q,/b\nhttps://x.test/q,https://a.test/b\n"
+    ).stderr
+    expect report.contains("  line 2: http://a.test/* -> https://a.test/*\n")
+    expect report.contains("  line 4: https://x.test/q -> https://x.test/b\n")
+    expect report.contains("  line 5: https://x.test/q -> https://a.test/b\n")
+  })
+}
+
 fn refusal(message: Str) -> CommandResult {
   CommandResult { exit_code: 2, stderr: "flatten-redirects: {message}\n" }
 }
