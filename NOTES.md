@@ -47,5 +47,7 @@
   on another host.
 - A loop is reported once, wherever it's entered, with its rules in the order that they're met, from
   the lowest line.
+- The report shows an address on `--site` as a path, but for the target of a rule that's on another
+  scheme, host or port. So a rule that it quotes means what it would in the rules file.
 - In the report, `/blog/*` stands for the addresses under a prefix that nobody listed.
 - There's no limit on a chain's length.

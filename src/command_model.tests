@@ -43,7 +43,9 @@ fn short(url: Str) -> Text { url.replace("https://a.test/", "/") }
 
 // The first rule is on the line after the header.
 fn rule_line(redirects: [Redirect], at: Int) -> Text {
-  "  line {at + 2}: {short(redirects[at].source())} -> {short(redirects[at].target())}\n"
+  redirect = redirects[at]
+  target = if redirect.from.origin == :home { short(redirect.target()) } else { redirect.target() }
+  "  line {at + 2}: {short(redirect.source())} -> {target}\n"
 }
 
 // Only b.test can be another site.

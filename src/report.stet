@@ -176,5 +176,8 @@ fn Writer.rule(self, rule: Rule) -> Text {
 
   from = if rule.from.is_prefix { rule.from.page + ["*"] } else { rule.from.page }
   to = if rule.keeps_rest { Address { ..rule.to, page: rule.to.page + ["*"] } } else { rule.to }
-  "  line {rule.line}: {@page(from)} -> {@address(to)}"
+
+  // A target's path is read as being on its rule's origin, which may not be the site's.
+  target = if from[0] == @home[0] { @address(to) } else { to.text() }
+  "  line {rule.line}: {@page(from)} -> {target}"
 }
