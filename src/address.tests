@@ -68,6 +68,11 @@ test "only a plain web host is accepted" {
   expect resolve(each("//a:x/", "//a:65536/", "//[a]/")) fails AddressError.rejected(_)
 }
 
+test "brackets can only hold an IPv6 address" {
+  expect resolve(each("//[::1%25é]/", "//[::1%a b]/", "//[v1.:\\x]/")) fails AddressError.bad_host
+  expect resolve("//[::FFFF:1.2.3.4]/") == "https://[::ffff:1.2.3.4]/"
+}
+
 test "only a redirect's target can be relative" {
   site = read_full("https://example.com").page
   expect read_on_site("/a", site).text() == "https://example.com/a"
