@@ -154,6 +154,27 @@ test "nor do the characters that url_parser.py uses as stand-ins" {
 // Dot segments are meant to disappear, and have their own test.
 test "nor does any other character" (text: Text) { expect_nothing_lost(text.replace("/", "/x")) }
 
+// Puts the text at each place in several hosts. Any that's accepted has only a host's characters.
+fn expect_plain_hosts(text: Str) {
+  for written in ["a.test:8", "[::1]:8", "[::1%25a]", "[v1.a:b]"] {
+    for at in 0..=written.size {
+      read = read_full("http://{written[..at]}{text}{written[at..]}/") catch _ { continue }
+      name = host(read.page)
+      expect if name.strip_prefix("[")?.strip_suffix("]") is some(ipv6) {
+        ipv6.chars.all(char => char is '0'..='9' | 'a'..='f' | ':' | '.')
+      } else {
+        name.chars.all(char => char is '0'..='9' | 'a'..='z' | '-' | '.' | '_')
+      }
+    }
+  }
+}
+
+test "no odd ASCII character gets into a host" {
+  for byte in u8(0)..128 { expect_plain_hosts("{Char(byte)}") }
+}
+
+test "nor does any other text" (text: Text) { expect_plain_hosts(text) }
+
 test "a host has no scheme or port" {
   expect host(read_full(each("http://a.test/b:c", "https://a.test:8")).page) == "a.test"
   expect host(read_full(each("http://[::1]", "http://[::1]:8")).page) == "[::1]"
