@@ -35,8 +35,8 @@
   a host's capitals, a default port and dot segments don't count. The scheme, a path's capitals, a
   last slash, `//` and `;` do. Queries and fragments stay as they're written.
 - An address is refused if it has a control character, a space at either end, a backslash or a
-  broken `%` escape in its path, a user name, a host that isn't ASCII, or a scheme other than http
-  and https.
+  broken `%` escape in its path, a user name, a scheme other than http and https, or a host that's
+  neither a plain ASCII name nor an IP address. An IPv6 address can't have a zone.
 - The files are UTF-8. The rules file has the header `from,to` and no other columns. Every mistake
   in the first file that has any is listed with its line, up to a row that isn't valid CSV.
 - A second `--site` is refused.

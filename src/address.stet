@@ -157,11 +157,12 @@ table Scheme | default_port: u16 {
 }
 
 const host_name_chars = ascii_set("abcdefghijklmnopqrstuvwxyz0123456789-._")
+const ipv6_chars = ascii_set("0123456789abcdef:.")  // urllib.parse allows more than browsers do.
 
 fn origin(written_scheme: Str, authority: Str) -> Text {
   scheme = Scheme.from_name(written_scheme.lower_ascii()) else fail AddressError.not_web
   host = UrlParser.host(authority) catch e { fail AddressError.rejected(e.reason) }
-  is_ipv6 = host.name.has(':')
+  is_ipv6 = host.name.has(':') and host.name.bytes.all(byte => ipv6_chars.has(byte))
   is_name = not host.name.is_empty() and host.name.bytes.all(byte => host_name_chars.has(byte))
   if not is_ipv6 and not is_name { fail AddressError.bad_host }
 
