@@ -1,0 +1,21 @@
+#!/bin/sh
+# Runs the built program, $PROGRAM, on a loop that makes addresses longer, beside one very deep
+# rule, as a crawler that's caught in the loop leaves behind. Each run takes a second or two.
+set -eu
+
+# Takes the deep rule's from, and how many old addresses to list.
+flatten() {
+  printf 'from,to\n/*,/en/*\n%s,https://b.test/\n' "$1" > rules
+  seq -f '/shop/%g' "$2" > old
+  : > live
+  code=0
+  timeout 30 "$PROGRAM" --site https://a.test --old old rules live > redirects 2> report || code=$?
+  test "$code" = 1 || { echo "expected exit code 1, but got $code (124 is a timeout)"; exit 1; }
+  test "$(grep -c '^  catches /shop/' report)" = "$2"
+}
+
+# Prints /en this many times.
+deep() { printf '/en%.0s' $(seq "$1"); }
+
+echo "An exact rule that's 500 folders deep"
+flatten "$(deep 500)/old" 250
