@@ -63,6 +63,27 @@ test "a chain may be far longer than the list of rules" {
   expect fate_of(lines, "/10/x") == :ends(at("/x"), 2047)
 }
 
+// Counts the pages that are kept in memory once this chain has been followed.
+fn remembered(lines: [Text], start: Str) -> Int {
+  var known = Map<Page, Fate>()
+  _ = follow(rules_of(lines), at(start).page, edit known)
+  known.size
+}
+
+type Depth = Int where 1 <= it <= 40
+
+test "a deep rule that's never met doesn't add to the memory that a chain keeps" (depth: Depth) {
+  lines = each<List<Text>>(
+    ["/a/* /a/b/*"],
+    ["/a/* /b/c/d/*", "/b/c/* /a/*"],
+    ["/a/* /b/*", "/b/* /a/*"],
+    ["/a/* /b/c/*"],
+  )
+  path = "/z".repeat(depth)
+  deep: Text = each("{path} /out", "{path}/* /out", "/out {path}")
+  expect remembered(lines + [deep], "/a/x") == remembered(lines, "/a/x")
+}
+
 test "chains end where the model's do" (generated: model.Input) {
   input = each(generated, generated.at_home())
   all = rules_of(input.redirects.map(redirect => "{redirect.source()} {redirect.target()}"))

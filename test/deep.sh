@@ -19,3 +19,6 @@ deep() { printf '/en%.0s' $(seq "$1"); }
 
 echo "An exact rule that's 500 folders deep"
 flatten "$(deep 500)/old" 250
+
+echo "A prefix rule that's as deep"
+flatten "$(deep 500)/old/*" 250
