@@ -109,7 +109,7 @@ pub proof fn fate_is_sure(rules: Rules, page: [Text], fate: Fate) {
   }
 }
 
-// Chains that merge are only followed once from where they meet.
+// A chain that merges with an earlier one is only followed to a page that was recorded.
 pub fn follow_all(rules: Rules, pages: [Page]) -> List<Outcome> {
   // **Following a chain always finishes,** though there's no limit on hops.
   claim terminates
@@ -126,18 +126,22 @@ pub fn follow_all(rules: Rules, pages: [Page]) -> List<Outcome> {
 
 data Hop { from: Page, to: Address, line: Int }
 
-// Walks the chain until its fate is plain, and then back, to record the fate of each page on it.
+// Walks the chain until its fate is plain, and then back, to record the fates of its pages. It
+// records only the first page that each rule redirects, since a loop that grows can pass very many
+// that no other chain will.
 fn follow(rules: Rules, start: Page, edit known: Map<Page, Fate>) -> Fate {
   proved require are_fates(rules, known)
   claim is_fate(rules, start, result) and are_fates(rules, known)
 
   var trail = List<Hop>()
   var fate = walk(rules, start, known, edit trail)
+  var first_uses = Map<Int, Int>()
+  for at, hop in trail { _ = first_uses.get_or_insert(hop.line, at) }
   for at, hop in reverse trail {
     invariant is_fate(rules, page_after(start, trail, at), fate) and are_fates(rules, known)
 
     fate = fate_before(hop, fate)
-    known[hop.from] = fate
+    if first_uses[hop.line] == at { known[hop.from] = fate }
   }
 
   fate

@@ -14,9 +14,14 @@ pub data Rule {
 pub type Rules {
   pub readonly by_pattern: Map<Pattern, Rule> = Map(),
   pub readonly depth: Size = 0,  // No pattern or target has more segments than this.
+  prefix_sizes: Set<Int> = Set(),
 }
   claim every pattern, rule in @by_pattern {
     rule.from == pattern and pattern.page.size <= @depth and rule.to.page.size <= @depth
+  }
+
+  claim every pattern, _ in @by_pattern {
+    if pattern.is_prefix { @prefix_sizes.has(pattern.page.size) }
   }
 
 pub spec fn matches(pattern: Pattern, page: [Text]) -> Bool {
@@ -75,6 +80,7 @@ pub fn Rules.add(edit self, take rule: Rule) {
 
   if @by_pattern.has(rule.from) { return }
   @depth = max(@depth, max(rule.from.page.size, rule.to.page.size))
+  if rule.from.is_prefix { @prefix_sizes.add(rule.from.page.size) }
   @by_pattern[rule.from] = rule
 }
 
@@ -92,6 +98,7 @@ pub fn Rules.winner(self, page: [Text]) -> read Rule? {
       if matches(pattern, page) { pattern.is_prefix and pattern.page.size < size }
     }
 
+    if not @prefix_sizes.has(size) { continue }  // This saves copying and hashing each prefix.
     if @by_pattern.get(Pattern { page: copy page[..size], is_prefix: true }) is some(rule) {
       return rule
     }
