@@ -97,6 +97,10 @@ fn main() -> u8 {
   claim if run failed _ { result == 2 }
   claim if result == 1 { run returned 1 }
 
+  // A valid command line is always acted on, and with the options that it gave.
+  claim cli.read<Options> called
+  claim after cli.read<Options>(_) returned given { run(given) called }
+
   // Nothing else writes to standard output, but for --help.
   claim never uses Stdout except [run, cli.read, cli.report]
 
