@@ -11,6 +11,19 @@
   spec withholds a destination only from loops. The dead end is reported too.
 - **Which wins when a live page also matches a rule?** The rule does, as in Apache and nginx. The
   hidden page is reported.
+- **Is a prefix that leads to a folder with no live page a dead end?** Only listed addresses are
+  checked there. With `/blog/,/news/` and the typo `/blog/*,/nwes/*`, the exit code is 0 unless
+  `--old` lists a post. Reporting it would also fail maps whose live list leaves out a whole folder.
+- **Does a live page's query count?** It's ignored, so if `/index.php?id=3` is live, a chain that
+  ends at `/index.php?id=99` isn't a dead end. Comparing queries would find that, but would raise
+  false alarms for ones such as `?from=promo`.
+- **Should there be a limit on hops?** There's none, though browsers give up after about 20. A limit
+  would withhold redirects that would mend such chains. Without one, prefix rules can be crafted to
+  double a chain with each rule: 20 take over 1 GB, and each one more doubles that.
+- **Should spellings be compared as a browser sends them, and not as RFC 3986 has them?** A target
+  `/b[1]` is printed as `/b%5B1%5D`, and `|` and `^` are escaped too, which matters to a server that
+  doesn't decode paths. `example.com.` is another host than `example.com`, and `[0::1]` than
+  `[::1]`, so a chain that ends there is counted as not checked.
 
 ## Rules that must always hold
 1. A flattened redirect takes a visitor to exactly the address that the original chain reached,
@@ -19,7 +32,7 @@
 3. An address caught in a loop is reported and never given a destination.
 4. Every other listed old address that a rule matches gets a redirect, and it takes a single hop.
 5. No character of an address disappears unnoticed.
-6. Every dead end, and every rule that loses a visitor's query, is reported.
+6. Every listed address's dead end, and every rule that loses a visitor's query, is reported.
 7. The report raises no false alarm, and blames a loop on exactly the rules that go around.
 8. Once the redirects and the report are printed, the exit code is 1 exactly when there's a loop or
    a dead end. If either couldn't be written, it's 3.
@@ -50,4 +63,3 @@
 - The report shows an address on `--site` as a path, but for the target of a rule that's on another
   scheme, host or port. So a rule that it quotes means what it would in the rules file.
 - In the report, `/blog/*` stands for the addresses under a prefix that nobody listed.
-- There's no limit on a chain's length.

@@ -80,14 +80,16 @@ text that's printed and the exit code. src/browser.stet says what they take a br
 - A CSV reader finds a header and exactly those redirects in what's printed, each as a whole URL.
 
 **The report** covers the listed addresses, and a stand-in such as `/blog/*` for each prefix. A
-stand-in is left out if its end keeps the `*`, as each address then has its own end. Nothing is
-proved of other addresses under a prefix, so list those that matter in `--old`.
+stand-in is left out if its end keeps the `*`, as each address then has its own end. So `/blog/*`
+can lead to a folder with no live page and not be reported, if `/blog/` has a rule of its own.
+Nothing is proved of other addresses under a prefix, so list those that matter in `--old`.
 - An address is reported as caught in a loop exactly when its chain never ends, including one that
   grows without repeating.
 - A loop names the lines of exactly the rules that go around forever, and not those that lead into
   it. It's said to make an address longer if every lap does, and otherwise the addresses repeat.
 - An address is reported under a dead end exactly when it ends at that page, the page isn't live,
-  and its host is the site's: that of `--site`, or one with a live page or a rule.
+  and its host is the site's: that of `--site`, or one with a live page or a rule. A query doesn't
+  count: `/p?id=9` is live if `/p?id=3` is.
 - A rule that applies is reported as losing the query exactly when its target has its own. Every
   other one passes on every visitor's query. The conflicts and hidden pages that are reported are
   exactly those that there are.
@@ -113,4 +115,4 @@ what was written, or the address is refused.
 
 All that the command prints is compared with a plain model's, on generated maps with several
 schemes, hosts and ports, relative targets and escapes. It's also run on maps of up to 40,000 rules,
-which take a few seconds.
+and with rules 500 folders deep, which take a few seconds.

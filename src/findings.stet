@@ -94,8 +94,8 @@ pub spec fn has_no_one_end(rules: Rules, stand_in: [Text]) -> Bool {
   any end: Page { ends_at(rules, stand_in, end) and end.last() == "*" }
 }
 
-// Follows the stand-ins, so that an exact rule for a prefix's own address can't hide a loop or a
-// dead end.
+// Follows the stand-ins, so that an exact rule for a prefix's own address can't hide a loop, or
+// one missing page that they all end at.
 pub fn unlisted_outcomes(rules: Rules) -> List<Outcome> {
   claim every outcome in result { is_fate(rules, outcome.page, outcome.fate) }
   claim every page: Page {
