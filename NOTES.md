@@ -1,29 +1,9 @@
 # Notes
 
 ## Open questions
-- **Should a rule be able to match on a query, as in `/index.php?id=3`?** The spec only speaks of
-  carrying queries along. A single hop couldn't be right for every visitor if the chain forked on
-  the query, so such a rule is refused.
-- **What is a "listed old address" under a prefix rule?** A prefix covers endlessly many addresses.
-  The prefix's own address counts as listed, and others can be listed in a file. The output has
-  only exact redirects, so the prefix rules are still needed for the rest.
-- **Should an address whose chain ends at a missing page still get a redirect?** It does, since the
-  spec withholds a destination only from loops. The dead end is reported too.
-- **Which wins when a live page also matches a rule?** The rule does, as in Apache and nginx. The
-  hidden page is reported.
 - **Is a prefix that leads to a folder with no live page a dead end?** Only listed addresses are
   checked there. With `/blog/,/news/` and the typo `/blog/*,/nwes/*`, the exit code is 0 unless
   `--old` lists a post. Reporting it would also fail maps whose live list leaves out a whole folder.
-- **Does a live page's query count?** It's ignored, so if `/index.php?id=3` is live, a chain that
-  ends at `/index.php?id=99` isn't a dead end. Comparing queries would find that, but would raise
-  false alarms for ones such as `?from=promo`.
-- **Should there be a limit on hops?** There's none, though browsers give up after about 20. A limit
-  would withhold redirects that would mend such chains. Without one, prefix rules can be crafted to
-  double a chain with each rule: 20 take over 1 GB, and each one more doubles that.
-- **Should spellings be compared as a browser sends them, and not as RFC 3986 has them?** A target
-  `/b[1]` is printed as `/b%5B1%5D`, and `|` and `^` are escaped too, which matters to a server that
-  doesn't decode paths. `example.com.` is another host than `example.com`, and `[0::1]` than
-  `[::1]`, so a chain that ends there is counted as not checked.
 
 ## Rules that must always hold
 1. A flattened redirect takes a visitor to exactly the address that the original chain reached,
@@ -41,12 +21,17 @@
 ## Other rules
 - A prefix is whole folders: `/blog/*` matches `/blog/` and all below it, but not `/blog`. A `*`
   anywhere else in a path is refused.
+- A `from` with a query or a fragment is refused.
+- A prefix's own address, such as `/blog/`, gets a redirect. Others under it need `--old` for one.
+- An address that ends at a missing page keeps its redirect.
+- A rule beats a live page, which is reported as hidden.
 - A prefix rule's relative target is resolved against the prefix, and not each visitor's address.
 - A target that ends in a bare `?` discards the visitor's query, and is reported as losing it.
 - Of two rules for the same address, the first applies. If they differ, that's reported.
 - Addresses are compared and printed in the normal form of RFC 3986, so `/café` is `/caf%C3%A9`, and
   a host's capitals, a default port and dot segments don't count. The scheme, a path's capitals, a
-  last slash, `//` and `;` do. Queries and fragments stay as they're written.
+  last slash, `//` and `;` do. Queries and fragments stay as they're written. That holds where
+  browsers differ: `/b[1]` is `/b%5B1%5D`, and `example.com.` is another host than `example.com`.
 - An address is refused if it has a control character, a space at either end, a backslash or a
   broken `%` escape in its path, a user name, a scheme other than http and https, or a host that's
   neither a plain ASCII name nor an IP address. An IPv6 address can't have a zone.
