@@ -143,6 +143,64 @@ test "an exact rule for a prefix's own address doesn't hide what the prefix does
   })
 }
 
+test "a prefix that leads to a folder that isn't in use is a dead end" with scenarios {
+  with_tool(() => {
+    result = flattened("/blog/,/news/\n/blog/*,/nwes/*\n", live: "/news/\n/news/hello\n")
+    expect result.exit_code == 1 and short(result.stdout) == "from,to\n/blog/,/news/\n"
+    expect result.stderr == """
+      dead end: /nwes/* has no live page, and no rule redirects anything in it
+        reached from /blog/*
+      1 old address, 1 redirect (0 shortened), 0 loops, 1 dead end
+      Addresses that weren't listed still need your prefix rules.
+
+      """
+  })
+}
+
+test "a folder is reported once, and pages that only look alike aren't in it" with scenarios {
+  with_tool(() => {
+    result = flattened(
+      "/weblog/*,/blog/*\n/blog/,/news\n/blog/*,/news/*\n",
+      live: "/news\n/newsletter/1\nhttp://a.test/news/hello\n//a.test:8/news/a\n//b.test/news/a\n",
+    )
+    expect result.exit_code == 1
+    expect short(result.stdout) == "from,to\n/weblog/,/news\n/blog/,/news\n"
+    expect result.stderr == """
+      dead end: /news/* has no live page, and no rule redirects anything in it
+        reached from /weblog/*
+        reached from /blog/*
+      2 old addresses, 2 redirects (1 shortened), 0 loops, 1 dead end
+      Addresses that weren't listed still need your prefix rules.
+
+      """
+  })
+}
+
+test "one live page or one rule, at any depth, puts a folder in use" with scenarios {
+  with_tool(() => {
+    rules = "/blog/,/\n/blog/*,/news/*\n"
+    for page in ["/news/", "/news/a", "/news/a/b/c", "/news//"] {
+      expect flattened(rules, live: "/\n{page}").exit_code == 0
+      expect flattened("{rules}{page},/\n", live: "/").exit_code == 0
+    }
+
+    expect flattened("{rules}/news/a/*,/\n", live: "/").exit_code == 0
+    expect flattened("{rules}/news,/\n", live: "/").exit_code == 1
+  })
+}
+
+test "a folder on another site isn't judged" with scenarios {
+  with_tool(() => {
+    result = flattened(
+      "/blog/,/articles/\n/blog/*,/news/*\n/news/2019/a,/articles/a\n/shop/*,https://shop.test/*\n",
+      live: "/articles/\n/articles/a\n",
+    )
+    expect result.exit_code == 0 and result.stderr.contains("0 dead ends")
+    expect short(result.stdout)
+      == "from,to\n/blog/,/articles/\n/news/2019/a,/articles/a\n/shop/,https://shop.test/\n"
+  })
+}
+
 test "a rule that loses the visitor's query is reported, and its effect is kept" with scenarios {
   with_tool(() => {
     result = flattened("/a,/b\n/b,/c?from=b\n/c,/end\n/d,/end?\n", live: "/end")
