@@ -55,6 +55,13 @@ fn is_ours(input: Input, url: Str) -> Bool {
     or input.redirects.any(redirect => redirect.from.origin == :other)
 }
 
+fn folder_of(url: Str) -> Text { url.cut_last('/').0 + "/" }
+
+fn is_in_use(input: Input, folder: Str) -> Bool {
+  input.live.any(spot => spot.url().starts_with(folder))
+    or input.redirects.any(redirect => redirect.source().starts_with(folder))
+}
+
 // Names the rules that a browser is still meeting long after it set out.
 fn loop_heading(redirects: [Redirect], start: Str) -> Text {
   var url: Text = start, visited = Set<Text>(), met = List<Int>()
@@ -86,11 +93,16 @@ fn dead_end_entries(input: Input, urls: [Text]) -> List<Text> {
   for url in urls {
     landing = browse(input.redirects, url) else continue
     end = landing.address.cut('#').0.cut('?').0
-    if end.has('*') or not is_ours(input, end) { continue }
-    if input.live.any(spot => spot.url() == end) { continue }
+    if not is_ours(input, end) or input.live.any(spot => spot.url() == end) { continue }
+    if end.has('*') and is_in_use(input, folder_of(end)) { continue }
 
-    edit entry =
-      entries.get_or_insert(end, "dead end: {short(end)} isn't live, and no rule redirects it\n")
+    problem = if end.has('*') {
+      "has no live page, and no rule redirects anything in it"
+    } else {
+      "isn't live, and no rule redirects it"
+    }
+
+    edit entry = entries.get_or_insert(end, "dead end: {short(end)} {problem}\n")
     if landing.hops > 0 { entry.add("  reached from {short(url)}\n") }
   }
 

@@ -36,6 +36,18 @@ pub spec fn is_own_host(home: [Text], live: [Page], rules: Rules, host: [u8]) ->
     or any pattern, _ in rules.by_pattern { host == host_of(pattern.page) }
 }
 
+// A folder is in use if a live page, or any rule's `from`, is inside it at any depth.
+pub spec fn is_in_use(live: [Page], rules: Rules, folder: [Text]) -> Bool {
+  (any page in live { is_inside(page, folder) }) or any pattern, _ in rules.by_pattern {
+    is_inside(if pattern.is_prefix { pattern.page + [""] } else { pattern.page }, folder)
+  }
+}
+
+// A folder is an origin and whole segments, so /news/ is inside /news/, and /news isn't.
+pub spec fn is_inside(page: [Text], folder: [Text]) -> Bool {
+  folder.size < page.size and page[..folder.size] == folder
+}
+
 pub fn Site.new(home: Page, live: [Page], rules: Rules) -> Site {
   claim every page: Page { result.live.has(page) == live.has(page) }
   claim every page: Page {

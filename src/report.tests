@@ -1,5 +1,7 @@
+import ./command_model
+import ./flatten
 import ./inputs
-import ./model
+import ./model { Folders, Kind, Name, Origin, Spot }
 
 const home: Page = ["https://a.test", ""]
 
@@ -10,4 +12,69 @@ test "a rule that's copied from the report is the same rule" (redirect: model.Re
   quoted = Writer { home, by_line: Map() }.rule(rule)
   (from, some(to)) = quoted.trim_prefix("  line 2: ").cut_text(" -> ") else panic("it has an arrow")
   expect rule_from(model.csv_row(from, to)) == rule
+}
+
+fn spot(folders: Folders, name: Name? = none, origin: Origin = :home) -> Spot {
+  Spot { origin, folders, name, spelling: :full }
+}
+
+type Piece = rule(Kind, from: Spot, to: Spot) | live(Spot) | other(Spot)
+
+// Generated maps seldom have several addresses that meet in one folder. These meet in /é/.
+const pieces: List<Piece> = [
+  :rule(:prefix_to_prefix, spot([:a]), spot([:accent])),
+  :rule(:prefix_to_prefix, spot([], origin: :port), spot([:a])),
+  :rule(:prefix_to_page, spot([:a, :a]), spot([:accent])),
+  :rule(:exact, spot([:a]), spot([:accent])),
+  :rule(:exact, spot([:a]), spot([])),
+  :rule(:exact, spot([], :a), spot([:a])),
+  :rule(:exact, spot([:accent]), spot([:accent, :a])),
+  :rule(:prefix_to_prefix, spot([:accent, :accent]), spot([], origin: :other)),
+  :live(spot([:accent])),
+  :live(spot([:accent, :a], :a)),
+  :live(spot([], :accent)),
+  :live(spot([:accent], :a, :http)),
+  :other(spot([:a])),
+  :other(spot([:a], :a)),
+  :other(spot([:accent])),
+]
+
+fn map_of(chosen: [Piece]) -> model.Input {
+  var map = model.Input { redirects: [], others: [], live: [] }
+  for piece in chosen {
+    match piece {
+      :rule(kind, from, to) => map.redirects.push(model.Redirect { kind, from, to, extra: :plain })
+      :live(page) => map.live.push(page)
+      :other(page) => map.others.push(page)
+    }
+  }
+
+  map
+}
+
+// Returns every way to choose at most `count` of these pieces.
+fn choices(from: [Piece], count: Int) -> List<List<Piece>> {
+  if from.is_empty() or count == 0 { return [[]] }
+  choices(from[1..], count) + choices(from[1..], count - 1).map(rest => [from[0]] + rest)
+}
+
+test "the report is the model's for every map of up to four pieces" {
+  for chosen in choices(pieces, 4) {
+    map = map_of(chosen)
+    input = Input {
+      home,
+      written: inputs.read_rules(
+        "from,to\n" + map.redirects.map(each => each.row()).join(""),
+        home,
+      ),
+      live: inputs.read_pages(model.list_file(map.live), home),
+      others: inputs.read_pages(model.list_file(map.others), home),
+    }
+
+    rules = Rules.of(input.written)
+    report = Report.new(input, rules, flatten.flatten(rules, input.others).outcomes)
+    expected = command_model.printed_for(map)
+    expect report.text() + "\n" == expected.stderr
+    expect report.is_broken == (expected.exit_code == 1)
+  }
 }

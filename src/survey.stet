@@ -3,7 +3,7 @@ import ./address { Page, host_of }
 import ./browser { ends_at, is_endless }
 import ./chains { Loop, Outcome, is_fate, is_to_blame }
 import ./findings {
-  Hidden, Overruled, Site, has_no_one_end, is_overruled, is_own_host, is_stand_in,
+  Hidden, Overruled, Site, has_no_one_end, is_in_use, is_overruled, is_own_host, is_stand_in,
 }
 import ./flatten { is_listed }
 import ./inputs { Input }
@@ -32,6 +32,16 @@ pub spec fn is_stranded(input: Input, rules: Rules, page: Page, end: Page) -> Bo
     and ends_at(rules, page, end)
     and is_own_host(input.home, input.live, rules, host_of(end))
     and not input.live.has(end)
+}
+
+// The addresses under a prefix keep their rest, and end in a folder of the site that isn't in use.
+// For the folder /news/, `end` is /news/*.
+pub spec fn ends_in_unused_folder(input: Input, rules: Rules, stand_in: Page, end: Page) -> Bool {
+  is_stand_in(rules, stand_in)
+    and ends_at(rules, stand_in, end)
+    and end.last() == "*"
+    and is_own_host(input.home, input.live, rules, host_of(end))
+    and not is_in_use(input.live, rules, end[..end.size - 1])
 }
 
 pub spec fn is_true(input: Input, rules: Rules, finding: Finding) -> Bool {
@@ -86,7 +96,9 @@ pub spec fn are_the_findings(input: Input, rules: Rules, all: [Finding]) -> Bool
 // There's a loop or a dead end.
 pub spec fn is_broken(input: Input, rules: Rules) -> Bool {
   any page: Page {
-    is_caught(input, rules, page) or any end: Page { is_stranded(input, rules, page, end) }
+    is_caught(input, rules, page) or any end: Page {
+      is_stranded(input, rules, page, end) or ends_in_unused_folder(input, rules, page, end)
+    }
   }
 }
 
