@@ -1,9 +1,7 @@
 # Notes
 
 ## Open questions
-- **Is a prefix that leads to a folder with no live page a dead end?** Only listed addresses are
-  checked there. With `/blog/,/news/` and the typo `/blog/*,/nwes/*`, the exit code is 0 unless
-  `--old` lists a post. Reporting it would also fail maps whose live list leaves out a whole folder.
+None.
 
 ## Rules that must always hold
 1. A flattened redirect takes a visitor to exactly the address that the original chain reached,
@@ -17,6 +15,7 @@
 8. Once the redirects and the report are printed, the exit code is 1 exactly when there's a loop or
    a dead end. If either couldn't be written, it's 3.
 9. Following a chain always finishes.
+10. A prefix whose chain ends in a folder of the site that isn't in use is reported as a dead end.
 
 ## Other rules
 - A prefix is whole folders: `/blog/*` matches `/blog/` and all below it, but not `/blog`. A `*`
@@ -43,6 +42,7 @@
   another host gets its redirect, and is counted as not checked.
 - A listed old address that no rule matches gets no redirect. It's a dead end unless it's live, or
   on another host.
+- Dead ends at folders are reported after those at pages.
 - A loop is reported once, wherever it's entered, with its rules in the order that they're met, from
   the lowest line.
 - The report shows an address on `--site` as a path, but for the target of a rule that's on another

@@ -59,6 +59,16 @@ The old addresses are those in the `from` column. To flatten more, such as the p
 that an old sitemap has, list them in a file and add `--old FILE`, once for each file. The output
 has only exact redirects, so mend any loops, and keep your prefix rules beside it.
 
+A prefix rule that keeps the rest is judged by the folder that its chain ends in. A folder is *in
+use* if a live page, or any rule's `from`, is inside it at any depth. `/news/` is inside the folder
+`/news/`. `/news` and `/newsletter/1` aren't, nor is anything on another scheme, host or port. A
+folder of the site that isn't in use is a dead end:
+
+    dead end: /nwes/* has no live page, and no rule redirects anything in it
+      reached from /blog/*
+
+One live page or rule makes a folder pass, so only `--old` finds single missing pages in it.
+
 | Exit code | Meaning |
 |-|-|
 | 0 | There are no loops or dead ends. There may be warnings, such as a lost query. |
@@ -80,8 +90,7 @@ text that's printed and the exit code. src/browser.stet says what they take a br
 - A CSV reader finds a header and exactly those redirects in what's printed, each as a whole URL.
 
 **The report** covers the listed addresses, and a stand-in such as `/blog/*` for each prefix. A
-stand-in is left out if its end keeps the `*`, as each address then has its own end. So `/blog/*`
-can lead to a folder with no live page and not be reported, if `/blog/` has a rule of its own.
+stand-in whose end keeps the `*` ends in that folder, and not at a page.
 Nothing is proved of other addresses under a prefix, so list those that matter in `--old`.
 - An address is reported as caught in a loop exactly when its chain never ends, including one that
   grows without repeating.
@@ -90,6 +99,8 @@ Nothing is proved of other addresses under a prefix, so list those that matter i
 - An address is reported under a dead end exactly when it ends at that page, the page isn't live,
   and its host is the site's: that of `--site`, or one with a live page or a rule. A query doesn't
   count: `/p?id=9` is live if `/p?id=3` is.
+- A prefix is reported under a folder's dead end exactly when its stand-in ends in that folder, the
+  folder isn't in use, and its host is the site's.
 - A rule that applies is reported as losing the query exactly when its target has its own. Every
   other one passes on every visitor's query. The conflicts and hidden pages that are reported are
   exactly those that there are.

@@ -106,7 +106,8 @@ fn dead_end_entries(input: Input, urls: [Text]) -> List<Text> {
     if landing.hops > 0 { entry.add("  reached from {short(url)}\n") }
   }
 
-  entries.values()
+  // The folders come after the pages.
+  entries.keys().sorted_by(end => end.has('*')).map(end => entries[end])
 }
 
 fn warning_entries(input: Input) -> List<Text> {

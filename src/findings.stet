@@ -36,18 +36,6 @@ pub spec fn is_own_host(home: [Text], live: [Page], rules: Rules, host: [u8]) ->
     or any pattern, _ in rules.by_pattern { host == host_of(pattern.page) }
 }
 
-// A folder is in use if a live page, or any rule's `from`, is inside it at any depth.
-pub spec fn is_in_use(live: [Page], rules: Rules, folder: [Text]) -> Bool {
-  (any page in live { is_inside(page, folder) }) or any pattern, _ in rules.by_pattern {
-    is_inside(if pattern.is_prefix { pattern.page + [""] } else { pattern.page }, folder)
-  }
-}
-
-// A folder is an origin and whole segments, so /news/ is inside /news/, and /news isn't.
-pub spec fn is_inside(page: [Text], folder: [Text]) -> Bool {
-  folder.size < page.size and page[..folder.size] == folder
-}
-
 pub fn Site.new(home: Page, live: [Page], rules: Rules) -> Site {
   claim every page: Page { result.live.has(page) == live.has(page) }
   claim every page: Page {
@@ -101,18 +89,17 @@ pub spec fn is_stand_in(rules: Rules, page: [Text]) -> Bool {
   any pattern, _ in rules.by_pattern { pattern.is_prefix and page == pattern.page + ["*"] }
 }
 
-// If the * is still there at the end, each address has its own end, and nothing can be said.
+// If the * is still there at the end, each address has its own end, in that folder.
 pub spec fn has_no_one_end(rules: Rules, stand_in: [Text]) -> Bool {
   any end: Page { ends_at(rules, stand_in, end) and end.last() == "*" }
 }
 
 // Follows the stand-ins, so that an exact rule for a prefix's own address can't hide a loop, or
-// one missing page that they all end at.
+// a missing page or folder that they all end at.
 pub fn unlisted_outcomes(rules: Rules) -> List<Outcome> {
   claim every outcome in result { is_fate(rules, outcome.page, outcome.fate) }
   claim every page: Page {
-    result.any(outcome => outcome.page == page)
-      == (is_stand_in(rules, page) and not has_no_one_end(rules, page))
+    result.any(outcome => outcome.page == page) == is_stand_in(rules, page)
   }
 
   stand_ins = rules.by_pattern.filter_map((pattern, _) => {
@@ -120,15 +107,24 @@ pub fn unlisted_outcomes(rules: Rules) -> List<Outcome> {
   })
 
   prove every page: Page { stand_ins.has(page) == is_stand_in(rules, page) }
-  outcomes = chains.follow_all(rules, stand_ins)
-  prove every outcome in outcomes {
+  chains.follow_all(rules, stand_ins)
+}
+
+// Leaves out the stand-ins that end in a folder, and not at one page.
+pub fn with_one_end(rules: Rules, unlisted: [Outcome]) -> List<Outcome> {
+  proved require every outcome in unlisted { is_fate(rules, outcome.page, outcome.fate) }
+  claim every outcome: Outcome {
+    result.has(outcome) == (unlisted.has(outcome) and not has_no_one_end(rules, outcome.page))
+  }
+
+  prove every outcome in unlisted {
     has_no_one_end(rules, outcome.page)
       == (outcome.fate is :ends(target, _) and target.page.last() == "*")
   } by {
     chains.fate_is_sure(rules, outcome.page, outcome.fate)
   }
 
-  outcomes.filter(outcome => not (outcome.fate is :ends(target, _) and target.page.last() == "*"))
+  unlisted.filter(outcome => not (outcome.fate is :ends(target, _) and target.page.last() == "*"))
 }
 
 pub fn query_losers(rules: Rules) -> List<Rule> {

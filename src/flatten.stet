@@ -69,10 +69,7 @@ fn old_pages(rules: Rules, others: [Page]) -> List<Page> {
   claim result.all_distinct(page => page)
 
   var pages = Set<Page>()
-  for pattern, _ in rules.by_pattern {
-    pages.add(if pattern.is_prefix { pattern.page + [""] } else { pattern.page })
-  }
-
+  for pattern, _ in rules.by_pattern { pages.add(pattern.own_address()) }
   pages.extend(others)
   pages.keys()
 }

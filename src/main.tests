@@ -139,7 +139,8 @@ test "an exact rule for a prefix's own address doesn't hide what the prefix does
   with_tool(() => {
     expect flattened("/a/,/\n/a/*,/b/*\n/b/*,/a/*\n", live: "/").stderr.contains("catches /a/*")
     expect flattened("/a/,/\n/a/*,/gone\n", live: "/").stderr.contains("reached from /a/*")
-    expect flattened("/a/,/\n/a/*,/b/*\n", live: "/").exit_code == 0
+    expect flattened("/a/,/\n/a/*,/b/*\n", live: "/").stderr.contains("reached from /a/*")
+    expect flattened("/a/,/\n/a/*,/b/*\n", live: "/\n/b/x").exit_code == 0
   })
 }
 

@@ -38,6 +38,13 @@ pub spec fn tells(entry: [Text], home: Page, finding: Finding) -> Bool {
       end,
       " isn't live, and no rule redirects it",
     ) and lists(below, "  reached from ", home, stranded.filter(page => page != end))
+    :dead_folder(end, stand_ins) => names(
+      heading,
+      "dead end: ",
+      home,
+      end,
+      " has no live page, and no rule redirects anything in it",
+    ) and lists(below, "  reached from ", home, stand_ins)
     :lost_query(rule) => heading.starts_with("lost query: ") and cites(below, [rule.line])
     :conflict(pair) =>
       heading.starts_with("conflict: ") and cites(below, [pair.winner.line, pair.loser.line])
@@ -78,7 +85,7 @@ pub fn Report.new(input: Input, rules: Rules, listed: [Outcome]) -> Report {
   site = Site.new(input.home, input.live, rules)
   found = survey.find_all(input, rules, site, listed)
   loops = found.count(finding => finding is :loops(_, _))
-  dead_ends = found.count(finding => finding is :dead_end(_, _))
+  dead_ends = found.count(finding => finding is :dead_end(_, _) | :dead_folder(_, _))
   proof survey.findings_show_breaks(input, rules, found)
 
   writer = Writer { home: input.home, by_line: Map.of(input.written, rule => (rule.line, rule)) }
@@ -139,6 +146,9 @@ fn Writer.entry(self, finding: Finding) -> List<Text> {
     }
     :dead_end(end, stranded) => ["dead end: {@page(end)} isn't live, and no rule redirects it"]
       + stranded.filter(page => page != end).map(page => "  reached from {@page(page)}")
+    :dead_folder(end, stand_ins) => [
+      "dead end: {@page(end)} has no live page, and no rule redirects anything in it",
+    ] + stand_ins.map(page => "  reached from {@page(page)}")
     :lost_query(rule) => {
       verb = if rule.to.query == "" { "discards" } else { "replaces" }
       ["lost query: this rule {verb} the visitor's query", @rule(rule)]

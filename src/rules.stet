@@ -4,6 +4,11 @@ import ./address { Address, Page }
 // A prefix is an origin and whole folders, and matches every page inside them.
 pub data Pattern { page: Page, is_prefix: Bool }
 
+// The address that a pattern names. For /blog/*, that's /blog/.
+pub fn Pattern.own_address(self) -> Page {
+  if @is_prefix { @page + [""] } else { @page }
+}
+
 pub data Rule {
   line: Int,
   from: Pattern,

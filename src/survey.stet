@@ -3,15 +3,17 @@ import ./address { Page, host_of }
 import ./browser { ends_at, is_endless }
 import ./chains { Loop, Outcome, is_fate, is_to_blame }
 import ./findings {
-  Hidden, Overruled, Site, has_no_one_end, is_in_use, is_overruled, is_own_host, is_stand_in,
+  Hidden, Overruled, Site, has_no_one_end, is_overruled, is_own_host, is_stand_in,
 }
 import ./flatten { is_listed }
+import ./folders { Folders, folder_of, is_in_use }
 import ./inputs { Input }
 import ./rules { Rule, Rules, rule_for }
 
 pub type Finding =
   | loops(found: Frozen<Loop>, caught: List<Page>)
   | dead_end(end: Page, stranded: List<Page>)
+  | dead_folder(end: Page, stand_ins: List<Page>)
   | lost_query(Rule)
   | conflict(Overruled)
   | hidden(Hidden)
@@ -41,7 +43,7 @@ pub spec fn ends_in_unused_folder(input: Input, rules: Rules, stand_in: Page, en
     and ends_at(rules, stand_in, end)
     and end.last() == "*"
     and is_own_host(input.home, input.live, rules, host_of(end))
-    and not is_in_use(input.live, rules, end[..end.size - 1])
+    and not is_in_use(input.live, rules, folder_of(end))
 }
 
 pub spec fn is_true(input: Input, rules: Rules, finding: Finding) -> Bool {
@@ -51,6 +53,8 @@ pub spec fn is_true(input: Input, rules: Rules, finding: Finding) -> Bool {
     }
     :dead_end(end, stranded) => not stranded.is_empty()
       and every page in stranded { is_stranded(input, rules, page, end) }
+    :dead_folder(end, stand_ins) => not stand_ins.is_empty()
+      and every page in stand_ins { ends_in_unused_folder(input, rules, page, end) }
     :lost_query(rule) => rules.by_pattern.get(rule.from) == rule and rule.to.query is not none
     :conflict(pair) => is_overruled(input.written, rules, pair)
     :hidden(hidden) => input.live.has(hidden.page) and rule_for(rules, hidden.page) == hidden.rule
@@ -77,6 +81,19 @@ pub spec fn has_every_dead_end(input: Input, rules: Rules, all: [Finding]) -> Bo
   }
 }
 
+// **A prefix whose chain ends in a folder of the site that isn't in use is always reported.**
+pub spec fn has_every_dead_folder(input: Input, rules: Rules, all: [Finding]) -> Bool {
+  every page: Page {
+    every end: Page {
+      if ends_in_unused_folder(input, rules, page, end) {
+        any finding in all {
+          finding is :dead_folder(named, stand_ins) and named == end and stand_ins.has(page)
+        }
+      }
+    }
+  }
+}
+
 pub spec fn has_every_warning(input: Input, rules: Rules, all: [Finding]) -> Bool {
   every finding: Finding {
     if finding is :lost_query(_) | :conflict(_) | :hidden(_) and is_true(input, rules, finding) {
@@ -90,6 +107,7 @@ pub spec fn are_the_findings(input: Input, rules: Rules, all: [Finding]) -> Bool
   (every finding in all { is_true(input, rules, finding) })
     and has_every_loop(input, rules, all)
     and has_every_dead_end(input, rules, all)
+    and has_every_dead_folder(input, rules, all)
     and has_every_warning(input, rules, all)
 }
 
@@ -104,7 +122,8 @@ pub spec fn is_broken(input: Input, rules: Rules) -> Bool {
 
 pub proof fn findings_show_breaks(input: Input, rules: Rules, all: [Finding]) {
   require are_the_findings(input, rules, all)
-  claim is_broken(input, rules) == all.any(finding => finding is :loops(_, _) | :dead_end(_, _))
+  claim is_broken(input, rules)
+    == all.any(finding => finding is :loops(_, _) | :dead_end(_, _) | :dead_folder(_, _))
 }
 
 // `outcomes` has the fate of each listed address.
@@ -121,13 +140,22 @@ pub spec fn is_the_site(input: Input, rules: Rules, site: Site) -> Bool {
   }
 }
 
+spec fn are_the_folders(input: Input, rules: Rules, used: Folders) -> Bool {
+  every folder: Page {
+    used.has_page_in(folder) == is_in_use(input.live, rules, folder)
+  }
+}
+
 pub fn find_all(input: Input, rules: Rules, site: Site, listed: [Outcome]) -> List<Finding> {
   proved require is_the_site(input, rules, site), are_the_outcomes(input, rules, listed)
   claim are_the_findings(input, rules, result)
 
-  outcomes = listed + findings.unlisted_outcomes(rules)
+  used = Folders.new(input.live, rules)
+  unlisted = findings.unlisted_outcomes(rules)
+  outcomes = listed + findings.with_one_end(rules, unlisted)
   loops(input, rules, outcomes)
     + dead_ends(input, rules, site, outcomes)
+    + dead_folders(input, rules, site, used, unlisted)
     + warnings(input, rules, site)
 }
 
@@ -165,6 +193,39 @@ fn dead_ends(input: Input, rules: Rules, site: Site, outcomes: [Outcome]) -> Lis
   }
 
   findings.dead_ends(outcomes, site).map((end, stranded) => Finding.dead_end(end, stranded))
+}
+
+fn dead_folders(
+  input: Input,
+  rules: Rules,
+  site: Site,
+  used: Folders,
+  unlisted: [Outcome],
+) -> List<Finding> {
+  proved require is_the_site(input, rules, site), are_the_folders(input, rules, used)
+  proved require every outcome in unlisted { is_fate(rules, outcome.page, outcome.fate) }
+  proved require every page: Page {
+    unlisted.any(outcome => outcome.page == page) == is_stand_in(rules, page)
+  }
+
+  claim has_every_dead_folder(input, rules, result)
+  claim every finding in result { is_true(input, rules, finding) }
+
+  prove every outcome in unlisted {
+    every end: Page {
+      ends_at(rules, outcome.page, end) == (outcome.fate is :ends(target, _) and target.page == end)
+    }
+  } by {
+    chains.fate_is_sure(rules, outcome.page, outcome.fate)
+  }
+
+  findings.dead_ends(unlisted, site).filter_map((end, stand_ins) => {
+    if end.last() == "*" and not used.has(folder_of(end)) {
+      some(Finding.dead_folder(end, stand_ins))
+    } else {
+      none
+    }
+  })
 }
 
 // Each of these may be what the rule's author meant.

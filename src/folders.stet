@@ -1,0 +1,56 @@
+// Finds which folders are in use. A folder is an origin and whole segments, as a prefix is.
+import ./address { Page }
+import ./rules { Rules }
+
+// So /news/ is inside the folder /news/, and /news and /newsletter/1 aren't.
+pub spec fn is_inside(page: [Text], folder: [Text]) -> Bool {
+  folder.size < page.size and page[..folder.size] == folder
+}
+
+pub fn folder_of(page: [Text]) -> Page { page.first_items(max(page.size - 1, 0)) }
+
+// **A folder is in use if a live page, or any rule's `from`, is inside it at any depth.**
+pub spec fn is_in_use(live: [Page], rules: Rules, folder: [Text]) -> Bool {
+  opaque
+  (any page in live { is_inside(page, folder) }) or any pattern, _ in rules.by_pattern {
+    is_inside(if pattern.is_prefix { pattern.page + [""] } else { pattern.page }, folder)
+  }
+}
+
+// The live pages and each rule's own address. A set of all their folders would take memory that
+// grows with the square of a page's depth.
+pub type Folders { pages: List<Page> }
+  claim @pages.is_sorted()
+
+pub spec fn Folders.has_page_in(self, folder: [Text]) -> Bool {
+  opaque
+  any page in @pages { is_inside(page, folder) }
+}
+
+pub fn Folders.new(live: [Page], rules: Rules) -> Folders {
+  claim every folder: Page { result.has_page_in(folder) == is_in_use(live, rules, folder) }
+
+  var pages = live + rules.by_pattern.map((pattern, _) => pattern.own_address())
+  pages.sort()
+  Folders { pages }
+}
+
+// Returns true if the folder is in use. Whatever is inside a folder sorts right after it.
+pub fn Folders.has(self, folder: Page) -> Bool {
+  claim result == @has_page_in(folder)
+
+  at = @pages.partition_point(page => page <= folder)
+  prove every page in @pages {
+    if is_inside(page, folder) { at < @pages.size and is_inside(@pages[at], folder) }
+  } by {
+    if at < @pages.size { sorts_together(folder, @pages[at], page) }
+  }
+
+  @pages.get(at) is some(page) and folder.size < page.size and page[..folder.size] == folder
+}
+
+proof fn sorts_together(folder: Page, between: Page, page: Page) {
+  require is_inside(page, folder)
+  claim folder < page
+  claim if folder < between and between <= page { is_inside(between, folder) }
+}
