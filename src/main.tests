@@ -202,6 +202,86 @@ test "a folder on another site isn't judged" with scenarios {
   })
 }
 
+const logo = "/assets/img/logo.png"
+
+test "a folder in use that only lacks an index page gets a warning" with scenarios {
+  with_tool(() => {
+    result = flattened("/images/*,/assets/img/*\n", live: logo)
+    expect result.exit_code == 0 and short(result.stdout) == "from,to\n/images/,/assets/img/\n"
+    expect result.stderr == """
+      no index: /assets/img/ isn't live, but its folder is in use
+        reached from /images/
+      1 old address, 1 redirect (0 shortened), 0 loops, 0 dead ends
+      Addresses that weren't listed still need your prefix rules.
+
+      """
+  })
+}
+
+test "a folder that isn't in use is one dead end, and its index isn't another" with scenarios {
+  with_tool(() => {
+    result = flattened("/blog/*,/nwes/*\n", live: "/news/\n/news/hello\n")
+    expect result.exit_code == 1 and short(result.stdout) == "from,to\n/blog/,/nwes/\n"
+    expect result.stderr == """
+      dead end: /nwes/* has no live page, and no rule redirects anything in it
+        reached from /blog/*
+      1 old address, 1 redirect (0 shortened), 0 loops, 1 dead end
+      Addresses that weren't listed still need your prefix rules.
+
+      """
+  })
+}
+
+test "a missing index page is a dead end if any other address ends there" with scenarios {
+  with_tool(() => {
+    images = "/images/*,/assets/img/*\n"
+    for (rules, old_addresses, from) in [
+      ("", "/images/", ""),
+      ("", "/assets/img/", ""),
+      ("/images/,/assets/img/\n", "", ""),
+      ("/gallery,/assets/img/\n", "", "  reached from /gallery\n"),
+      ("/gallery/,/images/\n", "", "  reached from /gallery/\n"),
+      ("/pics/*,/images/\n", "", "  reached from /pics/\n  reached from /pics/*\n"),
+    ] {
+      result = flattened(images + rules, old_addresses, live: logo)
+      expect result.exit_code == 1 and not result.stderr.contains("no index")
+      expect short(result.stdout).starts_with("from,to\n/images/,/assets/img/\n")
+      expect result.stderr.starts_with(
+        "dead end: /assets/img/ isn't live, and no rule redirects it\n  reached from /images/\n{from}"
+      )
+    }
+
+    result = flattened("/docs/*,/help/\n", live: "/help/start")
+    expect result.exit_code == 1 and short(result.stdout) == "from,to\n/docs/,/help/\n"
+    expect result.stderr.starts_with("dead end: /help/ isn't live")
+  })
+}
+
+test "missing index pages come after the dead ends, and aren't counted" with scenarios {
+  with_tool(() => {
+    result = flattened(
+      "/img/*,/images/*\n/images/*,/assets/img/*?v=2\n/blog/*,/nwes/*\n/weblog,/blog/\n",
+      live: logo,
+    )
+    expect result.exit_code == 1
+    expect result.stderr == """
+      dead end: /nwes/ isn't live, and no rule redirects it
+        reached from /blog/
+        reached from /weblog
+      dead end: /nwes/* has no live page, and no rule redirects anything in it
+        reached from /blog/*
+      no index: /assets/img/ isn't live, but its folder is in use
+        reached from /img/
+        reached from /images/
+      lost query: this rule replaces the visitor's query
+        line 3: /images/* -> /assets/img/*?v=2
+      4 old addresses, 4 redirects (2 shortened), 0 loops, 2 dead ends
+      Addresses that weren't listed still need your prefix rules.
+
+      """
+  })
+}
+
 test "a rule that loses the visitor's query is reported, and its effect is kept" with scenarios {
   with_tool(() => {
     result = flattened("/a,/b\n/b,/c?from=b\n/c,/end\n/d,/end?\n", live: "/end")
