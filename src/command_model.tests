@@ -22,8 +22,8 @@ pub fn printed_for(input: Input) -> Printed {
   }
 
   loops = loop_entries(redirects, listed + prefixes)
-  dead_ends = dead_end_entries(input, listed + prefixes)
-  var stderr = (loops + dead_ends + warning_entries(input)).join("")
+  (dead_ends, indexes) = missing_entries(input, listed + prefixes)
+  var stderr = (loops + dead_ends + indexes + warning_entries(input)).join("")
   stderr.add(listed.size.with_noun("old address", "old addresses"))
   stderr.add(", {moved.with_noun("redirect")} ({shortened} shortened)")
   stderr.add(", {loops.size.with_noun("loop")}, {dead_ends.size.with_noun("dead end")}\n")
@@ -88,26 +88,43 @@ fn loop_entries(redirects: [Redirect], urls: [Text]) -> List<Text> {
   entries.values()
 }
 
-fn dead_end_entries(input: Input, urls: [Text]) -> List<Text> {
-  var entries = Map<Text, Text>()
+// Returns the addresses that end at each page of ours that isn't live, or at a folder's /*.
+fn stranded(input: Input, urls: [Text]) -> Map<Text, List<Text>> {
+  var by_end = Map<Text, List<Text>>()
   for url in urls {
     landing = browse(input.redirects, url) else continue
     end = landing.address.cut('#').0.cut('?').0
-    if not is_ours(input, end) or input.live.any(spot => spot.url() == end) { continue }
-    if end.has('*') and is_in_use(input, folder_of(end)) { continue }
-
-    problem = if end.has('*') {
-      "has no live page, and no rule redirects anything in it"
-    } else {
-      "isn't live, and no rule redirects it"
+    if is_ours(input, end) and not input.live.any(spot => spot.url() == end) {
+      by_end.get_or_insert(end, []).push(url)
     }
-
-    edit entry = entries.get_or_insert(end, "dead end: {short(end)} {problem}\n")
-    if landing.hops > 0 { entry.add("  reached from {short(url)}\n") }
   }
 
-  // The folders come after the pages.
-  entries.keys().sorted_by(end => end.has('*')).map(end => entries[end])
+  by_end
+}
+
+fn is_only_a_prefix(input: Input, url: Str) -> Bool {
+  input.redirects.any(redirect => redirect.source() == "{url}*")
+    and not input.redirects.any(redirect => redirect.source() == url)
+    and not input.others.any(spot => spot.url() == url)
+}
+
+// Returns the dead ends, and the warnings about index pages.
+fn missing_entries(input: Input, urls: [Text]) -> (List<Text>, List<Text>) {
+  var pages = List<Text>(), folders = List<Text>(), indexes = List<Text>()
+  for end, starts in stranded(input, urls) {
+    from = starts.filter(url => url != end).map(url => "  reached from {short(url)}\n").join("")
+    is_used = is_in_use(input, folder_of(end))
+    if end.has('*') {
+      problem = "has no live page, and no rule redirects anything in it"
+      if not is_used { folders.push("dead end: {short(end)} {problem}\n{from}") }
+    } else if not starts.all(url => is_only_a_prefix(input, url)) {
+      pages.push("dead end: {short(end)} isn't live, and no rule redirects it\n{from}")
+    } else if is_used {
+      indexes.push("no index: {short(end)} isn't live, but its folder is in use\n{from}")
+    }
+  }
+
+  (pages + folders, indexes)
 }
 
 fn warning_entries(input: Input) -> List<Text> {

@@ -8,7 +8,7 @@ import ./findings {
 import ./flatten { is_listed }
 import ./folders { Folders, folder_of, is_in_use }
 import ./inputs { Input }
-import ./rules { Rule, Rules, rule_for }
+import ./rules { Pattern, Rule, Rules, rule_for }
 
 pub type Finding =
   | loops(found: Frozen<Loop>, caught: List<Page>)
@@ -36,6 +36,22 @@ pub spec fn is_stranded(input: Input, rules: Rules, page: Page, end: Page) -> Bo
     and not input.live.has(end)
 }
 
+// A prefix's own address, such as /images/, that no exact rule or --old file lists. It may never
+// have been a page.
+pub spec fn is_implied(input: Input, rules: Rules, page: Page) -> Bool {
+  opaque
+  (any pattern, _ in rules.by_pattern { pattern.is_prefix and page == pattern.page + [""] })
+    and not rules.by_pattern.has(Pattern { page, is_prefix: false })
+    and not input.others.has(page)
+}
+
+// **A missing page is a dead end unless only implied addresses end there.**
+pub spec fn is_dead_page(input: Input, rules: Rules, end: Page) -> Bool {
+  any page: Page {
+    is_stranded(input, rules, page, end) and not is_implied(input, rules, page)
+  }
+}
+
 // The addresses under a prefix keep their rest, and end in a folder of the site that isn't in use.
 // For the folder /news/, `end` is /news/*.
 pub spec fn ends_in_unused_folder(input: Input, rules: Rules, stand_in: Page, end: Page) -> Bool {
@@ -51,7 +67,7 @@ pub spec fn is_true(input: Input, rules: Rules, finding: Finding) -> Bool {
     :loops(found, caught) => not caught.is_empty() and every page in caught {
       is_caught(input, rules, page) and is_to_blame(rules, page, found)
     }
-    :dead_end(end, stranded) => not stranded.is_empty()
+    :dead_end(end, stranded) => (any page in stranded { not is_implied(input, rules, page) })
       and every page in stranded { is_stranded(input, rules, page, end) }
     :dead_folder(end, stand_ins) => not stand_ins.is_empty()
       and every page in stand_ins { ends_in_unused_folder(input, rules, page, end) }
@@ -72,7 +88,7 @@ pub spec fn has_every_loop(input: Input, rules: Rules, all: [Finding]) -> Bool {
 pub spec fn has_every_dead_end(input: Input, rules: Rules, all: [Finding]) -> Bool {
   every page: Page {
     every end: Page {
-      if is_stranded(input, rules, page, end) {
+      if is_stranded(input, rules, page, end) and is_dead_page(input, rules, end) {
         any finding in all {
           finding is :dead_end(named, stranded) and named == end and stranded.has(page)
         }
@@ -115,7 +131,7 @@ pub spec fn are_the_findings(input: Input, rules: Rules, all: [Finding]) -> Bool
 pub spec fn is_broken(input: Input, rules: Rules) -> Bool {
   any page: Page {
     is_caught(input, rules, page) or any end: Page {
-      is_stranded(input, rules, page, end) or ends_in_unused_folder(input, rules, page, end)
+      is_dead_page(input, rules, end) or ends_in_unused_folder(input, rules, page, end)
     }
   }
 }
