@@ -10,12 +10,15 @@ None.
 3. An address caught in a loop is reported and never given a destination.
 4. Every other listed old address that a rule matches gets a redirect, and it takes a single hop.
 5. No character of an address disappears unnoticed.
-6. Every listed address's dead end, and every rule that loses a visitor's query, is reported.
+6. An address that an exact rule or `--old` lists is reported as a dead end if it ends at a missing
+   page of the site. Every rule that loses a visitor's query is reported.
 7. The report raises no false alarm, and blames a loop on exactly the rules that go around.
 8. Once the redirects and the report are printed, the exit code is 1 exactly when there's a loop or
    a dead end. If either couldn't be written, it's 3.
 9. Following a chain always finishes.
 10. A prefix whose chain ends in a folder of the site that isn't in use is reported as a dead end.
+11. A folder in use never fails a map for lacking an index page, if only prefixes' own addresses
+    lead to that page.
 
 ## Other rules
 - A prefix is whole folders: `/blog/*` matches `/blog/` and all below it, but not `/blog`. A `*`
@@ -42,7 +45,8 @@ None.
   another host gets its redirect, and is counted as not checked.
 - A listed old address that no rule matches gets no redirect. It's a dead end unless it's live, or
   on another host.
-- Dead ends at folders are reported after those at pages.
+- Dead ends at folders are reported after those at pages, and "no index" before other warnings.
+- If a folder isn't in use and its index page is a dead end too, both are reported and counted.
 - A loop is reported once, wherever it's entered, with its rules in the order that they're met, from
   the lowest line.
 - The report shows an address on `--site` as a path, but for the target of a rule that's on another

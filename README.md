@@ -69,9 +69,16 @@ folder of the site that isn't in use is a dead end:
 
 One live page or rule makes a folder pass, so only `--old` finds single missing pages in it.
 
+A folder needn't have an index page. A missing page isn't a dead end if only prefixes' own
+addresses, such as `/images/` for `/images/*`, end there, and no exact rule or `--old` file lists
+any of them. If its folder is in use, it gets a warning, and otherwise only the folder is reported:
+
+    no index: /assets/img/ isn't live, but its folder is in use
+      reached from /images/
+
 | Exit code | Meaning |
 |-|-|
-| 0 | There are no loops or dead ends. There may be warnings, such as a lost query. |
+| 0 | There are no loops or dead ends. There may be warnings, such as a lost query or no index. |
 | 1 | There's a loop or a dead end. The redirects are still printed. |
 | 2 | An input has a mistake, such as a tab that urllib.parse would silently drop. Nothing is flattened. |
 | 3 | The redirects or the report couldn't be written. |
@@ -96,9 +103,11 @@ Nothing is proved of other addresses under a prefix, so list those that matter i
   grows without repeating.
 - A loop names the lines of exactly the rules that go around forever, and not those that lead into
   it. It's said to make an address longer if every lap does, and otherwise the addresses repeat.
-- An address is reported under a dead end exactly when it ends at that page, the page isn't live,
-  and its host is the site's: that of `--site`, or one with a live page or a rule. A query doesn't
-  count: `/p?id=9` is live if `/p?id=3` is.
+- A page is missing if it isn't live and its host is the site's: that of `--site`, or one with a
+  live page or a rule. A query doesn't count: `/p?id=9` is live if `/p?id=3` is.
+- A missing page is reported as a dead end exactly when a stand-in ends there, or an address that an
+  exact rule or `--old` lists. If only prefixes' own addresses do, it gets "no index" exactly when
+  its folder is in use. Either entry has exactly the addresses that end there.
 - A prefix is reported under a folder's dead end exactly when its stand-in ends in that folder, the
   folder isn't in use, and its host is the site's.
 - A rule that applies is reported as losing the query exactly when its target has its own. Every
@@ -108,7 +117,7 @@ Nothing is proved of other addresses under a prefix, so list those that matter i
 
 **The command**
 - The exit code is 3 exactly when writing the redirects or the report fails. Otherwise, once the
-  input is read, it's 1 if one of those addresses has a loop or a dead end, and 0 if none does. If
+  input is read, it's 1 if there's such a loop or dead end, and 0 if there's none. If
   the input is refused, it's 2, and no redirect is printed.
 - Flattening and reporting always finish, though there's no limit on hops. That doesn't say how
   soon, or rule out a crash. Prefix rules can be made to double a chain's length with each rule, and

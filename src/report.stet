@@ -45,6 +45,13 @@ pub spec fn tells(entry: [Text], home: Page, finding: Finding) -> Bool {
       end,
       " has no live page, and no rule redirects anything in it",
     ) and lists(below, "  reached from ", home, stand_ins)
+    :no_index(end, stranded) => names(
+      heading,
+      "no index: ",
+      home,
+      end,
+      " isn't live, but its folder is in use",
+    ) and lists(below, "  reached from ", home, stranded)
     :lost_query(rule) => heading.starts_with("lost query: ") and cites(below, [rule.line])
     :conflict(pair) =>
       heading.starts_with("conflict: ") and cites(below, [pair.winner.line, pair.loser.line])
@@ -149,6 +156,8 @@ fn Writer.entry(self, finding: Finding) -> List<Text> {
     :dead_folder(end, stand_ins) => [
       "dead end: {@page(end)} has no live page, and no rule redirects anything in it",
     ] + stand_ins.map(page => "  reached from {@page(page)}")
+    :no_index(end, stranded) => ["no index: {@page(end)} isn't live, but its folder is in use"]
+      + stranded.map(page => "  reached from {@page(page)}")
     :lost_query(rule) => {
       verb = if rule.to.query == "" { "discards" } else { "replaces" }
       ["lost query: this rule {verb} the visitor's query", @rule(rule)]

@@ -14,6 +14,7 @@ pub type Finding =
   | loops(found: Frozen<Loop>, caught: List<Page>)
   | dead_end(end: Page, stranded: List<Page>)
   | dead_folder(end: Page, stand_ins: List<Page>)
+  | no_index(end: Page, stranded: List<Page>)
   | lost_query(Rule)
   | conflict(Overruled)
   | hidden(Hidden)
@@ -52,6 +53,10 @@ pub spec fn is_dead_page(input: Input, rules: Rules, end: Page) -> Bool {
   }
 }
 
+pub spec fn lacks_index(input: Input, rules: Rules, end: Page) -> Bool {
+  not is_dead_page(input, rules, end) and is_in_use(input.live, rules, folder_of(end))
+}
+
 // The addresses under a prefix keep their rest, and end in a folder of the site that isn't in use.
 // For the folder /news/, `end` is /news/*.
 pub spec fn ends_in_unused_folder(input: Input, rules: Rules, stand_in: Page, end: Page) -> Bool {
@@ -71,6 +76,9 @@ pub spec fn is_true(input: Input, rules: Rules, finding: Finding) -> Bool {
       and every page in stranded { is_stranded(input, rules, page, end) }
     :dead_folder(end, stand_ins) => not stand_ins.is_empty()
       and every page in stand_ins { ends_in_unused_folder(input, rules, page, end) }
+    :no_index(end, stranded) => lacks_index(input, rules, end)
+      and not stranded.is_empty()
+      and every page in stranded { is_stranded(input, rules, page, end) }
     :lost_query(rule) => rules.by_pattern.get(rule.from) == rule and rule.to.query is not none
     :conflict(pair) => is_overruled(input.written, rules, pair)
     :hidden(hidden) => input.live.has(hidden.page) and rule_for(rules, hidden.page) == hidden.rule
@@ -110,6 +118,18 @@ pub spec fn has_every_dead_folder(input: Input, rules: Rules, all: [Finding]) ->
   }
 }
 
+pub spec fn has_every_missing_index(input: Input, rules: Rules, all: [Finding]) -> Bool {
+  every page: Page {
+    every end: Page {
+      if is_stranded(input, rules, page, end) and lacks_index(input, rules, end) {
+        any finding in all {
+          finding is :no_index(named, stranded) and named == end and stranded.has(page)
+        }
+      }
+    }
+  }
+}
+
 pub spec fn has_every_warning(input: Input, rules: Rules, all: [Finding]) -> Bool {
   every finding: Finding {
     if finding is :lost_query(_) | :conflict(_) | :hidden(_) and is_true(input, rules, finding) {
@@ -124,6 +144,7 @@ pub spec fn are_the_findings(input: Input, rules: Rules, all: [Finding]) -> Bool
     and has_every_loop(input, rules, all)
     and has_every_dead_end(input, rules, all)
     and has_every_dead_folder(input, rules, all)
+    and has_every_missing_index(input, rules, all)
     and has_every_warning(input, rules, all)
 }
 
@@ -169,9 +190,11 @@ pub fn find_all(input: Input, rules: Rules, site: Site, listed: [Outcome]) -> Li
   used = Folders.new(input.live, rules)
   unlisted = findings.unlisted_outcomes(rules)
   outcomes = listed + findings.with_one_end(rules, unlisted)
+  missing = missing_pages(input, rules, site, outcomes)
   loops(input, rules, outcomes)
-    + dead_ends(input, rules, site, outcomes)
+    + dead_ends(input, rules, missing)
     + dead_folders(input, rules, site, used, unlisted)
+    + missing_indexes(input, rules, used, missing)
     + warnings(input, rules, site)
 }
 
@@ -195,10 +218,28 @@ fn loops(input: Input, rules: Rules, outcomes: [Outcome]) -> List<Finding> {
   findings.loops(outcomes).map((found, caught) => Finding.loops(found, caught))
 }
 
-fn dead_ends(input: Input, rules: Rules, site: Site, outcomes: [Outcome]) -> List<Finding> {
+// A page that isn't live, and the addresses that end there.
+data Missing { end: Page, stranded: List<Page>, is_dead: Bool }
+
+spec fn are_the_missing(input: Input, rules: Rules, all: [Missing]) -> Bool {
+  (every each in all {
+    not each.stranded.is_empty()
+      and (every page in each.stranded { is_stranded(input, rules, page, each.end) })
+      and each.is_dead == is_dead_page(input, rules, each.end)
+      and each.is_dead == any page in each.stranded { not is_implied(input, rules, page) }
+  })
+    and every page: Page {
+      every end: Page {
+        if is_stranded(input, rules, page, end) {
+          any each in all { each.end == end and each.stranded.has(page) }
+        }
+      }
+    }
+}
+
+fn missing_pages(input: Input, rules: Rules, site: Site, outcomes: [Outcome]) -> List<Missing> {
   proved require is_the_site(input, rules, site), are_checked(input, rules, outcomes)
-  claim has_every_dead_end(input, rules, result)
-  claim every finding in result { is_true(input, rules, finding) }
+  claim are_the_missing(input, rules, result)
 
   prove every outcome in outcomes {
     every end: Page {
@@ -208,7 +249,42 @@ fn dead_ends(input: Input, rules: Rules, site: Site, outcomes: [Outcome]) -> Lis
     chains.fate_is_sure(rules, outcome.page, outcome.fate)
   }
 
-  findings.dead_ends(outcomes, site).map((end, stranded) => Finding.dead_end(end, stranded))
+  implied = implied_addresses(input, rules)
+  findings.dead_ends(outcomes, site).map((end, stranded) => Missing {
+    end,
+    stranded,
+    is_dead: stranded.any(page => not implied.has(page)),
+  })
+}
+
+fn implied_addresses(input: Input, rules: Rules) -> Set<Page> {
+  claim every page: Page { result.has(page) == is_implied(input, rules, page) }
+
+  others = Set.of(input.others)
+  own = rules.by_pattern.map((pattern, _) => pattern.own_address())
+  Set.of(
+    own.filter(
+      page => not rules.by_pattern.has(Pattern { page, is_prefix: false }) and not others.has(page)
+    )
+  )
+}
+
+fn dead_ends(input: Input, rules: Rules, missing: [Missing]) -> List<Finding> {
+  proved require are_the_missing(input, rules, missing)
+  claim has_every_dead_end(input, rules, result)
+  claim every finding in result { is_true(input, rules, finding) }
+
+  missing.filter(each => each.is_dead).map(each => Finding.dead_end(each.end, each.stranded))
+}
+
+fn missing_indexes(input: Input, rules: Rules, used: Folders, missing: [Missing]) -> List<Finding> {
+  proved require are_the_folders(input, rules, used), are_the_missing(input, rules, missing)
+  claim has_every_missing_index(input, rules, result)
+  claim every finding in result { is_true(input, rules, finding) }
+
+  missing
+    .filter(each => not each.is_dead and used.has(folder_of(each.end)))
+    .map(each => Finding.no_index(each.end, each.stranded))
 }
 
 fn dead_folders(
@@ -250,7 +326,21 @@ fn warnings(input: Input, rules: Rules, site: Site) -> List<Finding> {
   claim has_every_warning(input, rules, result)
   claim every finding in result { is_true(input, rules, finding) }
 
-  findings.query_losers(rules).map(rule => Finding.lost_query(rule))
-    + findings.overruled(input.written, rules).map(pair => Finding.conflict(pair))
-    + findings.hidden_pages(rules, site).map(hidden => Finding.hidden(hidden))
+  lost = findings.query_losers(rules).map(rule => Finding.lost_query(rule))
+  conflicts = findings.overruled(input.written, rules).map(pair => Finding.conflict(pair))
+  hidden = findings.hidden_pages(rules, site).map(each => Finding.hidden(each))
+
+  // These make the proof quicker.
+  prove every finding: Finding {
+    if is_true(input, rules, finding) {
+      match finding {
+        :lost_query(_) => lost.has(finding)
+        :conflict(_) => conflicts.has(finding)
+        :hidden(_) => hidden.has(finding)
+        else => true
+      }
+    }
+  }
+
+  lost + conflicts + hidden
 }
