@@ -110,6 +110,8 @@ Nothing is proved of other addresses under a prefix, so list those that matter i
   its folder is in use. Either entry has exactly the addresses that end there.
 - A prefix is reported under a folder's dead end exactly when its stand-in ends in that folder, the
   folder isn't in use, and its host is the site's.
+- A map never passes if one of those addresses ends at a missing page in a folder that isn't in use.
+  That takes it that no rule names a page `*` itself, which reading the rules refuses.
 - A rule that applies is reported as losing the query exactly when its target has its own. Every
   other one passes on every visitor's query. The conflicts and hidden pages that are reported are
   exactly those that there are.

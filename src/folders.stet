@@ -7,7 +7,11 @@ pub spec fn is_inside(page: [Text], folder: [Text]) -> Bool {
   folder.size < page.size and page[..folder.size] == folder
 }
 
-pub fn folder_of(page: [Text]) -> Page { page.first_items(max(page.size - 1, 0)) }
+pub fn folder_of(page: [Text]) -> Page {
+  claim if page.last() is some(name) { result + [name] == page }
+
+  page.first_items(max(page.size - 1, 0))
+}
 
 // **A folder is in use if a live page, or any rule's `from`, is inside it at any depth.**
 pub spec fn is_in_use(live: [Page], rules: Rules, folder: [Text]) -> Bool {
