@@ -136,5 +136,6 @@ what was written, or the address is refused.
   them, and that each loop is listed just once.
 
 All that the command prints is compared with a plain model's, on generated maps with several
-schemes, hosts and ports, relative targets and escapes. It's also run on maps of up to 40,000 rules,
-and with rules 500 folders deep, which take a few seconds.
+schemes, hosts and ports, relative targets and escapes. So is the report of every small map from a
+set of pieces that meet in one folder. It's also run on maps of up to 40,000 rules, on 10,000 prefix
+rules with 100,000 live pages, and with rules 500 folders deep, which take a few seconds.
