@@ -106,7 +106,6 @@ pub fn unlisted_outcomes(rules: Rules) -> List<Outcome> {
     if pattern.is_prefix { some(pattern.page + ["*"]) } else { none }
   })
 
-  prove every page: Page { stand_ins.has(page) == is_stand_in(rules, page) }
   chains.follow_all(rules, stand_ins)
 }
 

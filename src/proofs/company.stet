@@ -20,7 +20,6 @@ proof fn keeps_company(rules: Rules, folder: [Text], hops: Int, end: [Text]) {
 
   own = folder + [""]
   stand_in = folder + ["*"]
-  prove ends_at(rules, own, end)
   if rule_for(rules, own) is some(rule) {
     if not rule.from.is_prefix { return }
     prove rule_for(rules, stand_in) == rule
@@ -30,14 +29,11 @@ proof fn keeps_company(rules: Rules, folder: [Text], hops: Int, end: [Text]) {
       prove step(rules, own) == next + [""] and step(rules, stand_in) == next + ["*"]
       keeps_company(rules, next, hops - 1, end)
       ends_alike(rules, stand_in, end)
-      if end.size > 0 { ends_alike(rules, stand_in, end[..end.size - 1] + ["*"]) }
     } else {
-      ends_alike(rules, stand_in, end)
       gains_no_star(rules, rule.to.page, hops - 1, end)
     }
   } else {
     prove rule_for(rules, stand_in) is none
-    prove lands_at(rules, stand_in, 0, stand_in)
   }
 }
 
@@ -58,11 +54,9 @@ proof fn company_breaks(input: Input, rules: Rules, prefix: Pattern, page: Page,
     }
 
     prove is_stranded(input, rules, stand_in, end)
-    prove is_dead_page(input, rules, end)
   } else if end.last() == "" and ends_at(rules, stand_in, end[..end.size - 1] + ["*"]) {
+    // The page has no entry, but its folder does.
     starred: Page = end[..end.size - 1] + ["*"]
-    prove host_of(starred) == host_of(end)
-    prove folder_of(starred) == folder_of(end)
     prove ends_in_unused_folder(input, rules, stand_in, starred)
   } else {
     prove every pattern, _ in rules.by_pattern {
@@ -70,8 +64,6 @@ proof fn company_breaks(input: Input, rules: Rules, prefix: Pattern, page: Page,
         is_stranded(input, rules, pattern.page, end) and not is_implied(input, rules, pattern.page)
       }
     }
-
-    prove is_dead_page(input, rules, end)
   }
 }
 
@@ -120,9 +112,7 @@ proof fn ends_alike(rules: Rules, page: [Text], end: [Text]) {
   prove every hops: Hops {
     if lands_at(rules, step(rules, page), hops.count, end) { ends_at(rules, page, end) }
   } by {
-    later = Hops { count: hops.count + 1 }
-    lands_later(rules, page, later.count, end)
-    prove lands_at(rules, page, later.count, end)
+    lands_later(rules, page, hops.count + 1, end)
   }
 }
 
