@@ -97,8 +97,8 @@ text that's printed and the exit code. src/browser.stet says what they take a br
 - A CSV reader finds a header and exactly those redirects in what's printed, each as a whole URL.
 
 **The report** covers the listed addresses, and a stand-in such as `/blog/*` for each prefix. A
-stand-in whose end keeps the `*` ends in that folder, and not at a page.
-Nothing is proved of other addresses under a prefix, so list those that matter in `--old`.
+stand-in whose end keeps the `*` ends in that folder, and not at a page. Nothing is proved of other
+addresses under a prefix, so list those that matter in `--old`.
 - An address is reported as caught in a loop exactly when its chain never ends, including one that
   grows without repeating.
 - A loop names the lines of exactly the rules that go around forever, and not those that lead into
@@ -110,8 +110,8 @@ Nothing is proved of other addresses under a prefix, so list those that matter i
   its folder is in use. Either entry has exactly the addresses that end there.
 - A prefix is reported under a folder's dead end exactly when its stand-in ends in that folder, the
   folder isn't in use, and its host is the site's.
-- A map never passes if one of those addresses ends at a missing page in a folder that isn't in use.
-  That takes it that no rule names a page `*` itself, which reading the rules refuses.
+- A map never passes if a listed address ends at a missing page in a folder that isn't in use.
+  This assumes that no rule names a page `*` itself, and that none can is only tested.
 - A rule that applies is reported as losing the query exactly when its target has its own. Every
   other one passes on every visitor's query. The conflicts and hidden pages that are reported are
   exactly those that there are.
@@ -119,8 +119,8 @@ Nothing is proved of other addresses under a prefix, so list those that matter i
 
 **The command**
 - The exit code is 3 exactly when writing the redirects or the report fails. Otherwise, once the
-  input is read, it's 1 if there's such a loop or dead end, and 0 if there's none. If
-  the input is refused, it's 2, and no redirect is printed.
+  input is read, it's 1 if there's such a loop or dead end, and 0 if there's none. If the input is
+  refused, it's 2, and no redirect is printed.
 - Flattening and reporting always finish, though there's no limit on hops. That doesn't say how
   soon, or rule out a crash. Prefix rules can be made to double a chain's length with each rule, and
   about 25 of those could use up the memory.
@@ -133,7 +133,7 @@ what was written, or the address is refused.
 - Resolving and normalizing addresses. That includes losing no character there, and leaving no `?`
   or `#` in a path, which a printed URL needs to be read back.
 - In the report, the text of a rule after its line number, the order, the totals and the notes below
-  them, and that each loop is listed just once.
+  them, and that each loop, missing page and folder is listed just once.
 
 All that the command prints is compared with a plain model's, on generated maps with several
 schemes, hosts and ports, relative targets and escapes. So is the report of every small map from a
