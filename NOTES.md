@@ -9,6 +9,7 @@ None.
 2. An exact rule beats a prefix rule, and a longer prefix beats a shorter one.
 3. An address caught in a loop is reported and never given a destination.
 4. Every other listed old address that a rule matches gets a redirect, and it takes a single hop.
+   With `--whole`, that may be a prefix row's, and there are none at all if there's a loop.
 5. No character of an address disappears unnoticed.
 6. An address that an exact rule or `--old` lists is reported as a dead end if it ends at a missing
    page of the site. Every rule that loses a visitor's query is reported.
@@ -19,12 +20,18 @@ None.
 10. A prefix whose chain ends in a folder of the site that isn't in use is reported as a dead end.
 11. A folder in use never fails a map for lacking an index page, if only prefixes' own addresses
     lead to that page.
+12. Under the whole map alone, every visitor ends exactly where the rules took them, and nobody else
+    is redirected.
+13. If no rule is circular, every redirect of the whole map takes one hop. A listed address always
+    takes at most one.
+14. If any address is caught in a loop, no whole map is printed.
 
 ## Other rules
 - A prefix is whole folders: `/blog/*` matches `/blog/` and all below it, but not `/blog`. A `*`
   anywhere else in a path is refused.
 - A `from` with a query or a fragment is refused.
-- A prefix's own address, such as `/blog/`, gets a redirect. Others under it need `--old` for one.
+- A prefix's own address, such as `/blog/`, gets a redirect. Others under it need `--old` or
+  `--whole` for one.
 - An address that ends at a missing page keeps its redirect.
 - A rule beats a live page, which is reported as hidden.
 - A prefix rule's relative target is resolved against the prefix, and not each visitor's address.
@@ -52,3 +59,7 @@ None.
 - The report shows an address on `--site` as a path, but for the target of a rule that's on another
   scheme, host or port. So a rule that it quotes means what it would in the rules file.
 - In the report, `/blog/*` stands for the addresses under a prefix that nobody listed.
+- In a whole map, an address that isn't listed stops before the second of its cuts that circular
+  rules make, whether one rule makes both or two do. A cut by any other rule isn't counted.
+- An address that isn't listed stops there even if its chain has passed through a listed one.
+- Each circular rule gets a warning of its own, even if every address takes one hop after all.
