@@ -40,7 +40,7 @@ pub data Input { redirects: List<Redirect>, others: List<Spot>, live: List<Spot>
 
 pub fn Origin.url(self) -> Text { "{@scheme}://{@authority}" }
 
-fn Spot.folder(self) -> Text {
+pub fn Spot.folder(self) -> Text {
   "{@origin.url()}/" + @folders.map(folder => "{folder.normal}/").join("")
 }
 
