@@ -13,6 +13,9 @@ pub fn folder_of(page: [Text]) -> Page {
   page.first_items(max(page.size - 1, 0))
 }
 
+// Returns the page or the folder that has this name, directly inside a folder.
+pub fn child(folder: Page, name: Text) -> Page { folder + [name] }
+
 // **A folder is in use if a live page, or any rule's `from`, is inside it at any depth.**
 pub spec fn is_in_use(live: [Page], rules: Rules, folder: [Text]) -> Bool {
   opaque

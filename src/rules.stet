@@ -98,9 +98,24 @@ pub fn Rules.winner(self, page: [Text]) -> read Rule? {
     return rule
   }
 
+  @longest_prefix(page)
+}
+
+// Returns the rule that would redirect a page if it had no exact rule.
+pub fn Rules.longest_prefix(self, page: [Text]) -> read Rule? {
+  claim if result is some(rule) {
+    @by_pattern.get(rule.from) == rule and rule.from.is_prefix and matches(rule.from, page)
+  }
+
+  claim every pattern, _ in @by_pattern {
+    if pattern.is_prefix and matches(pattern, page) {
+      result is some(rule) and pattern.page.size <= rule.from.page.size
+    }
+  }
+
   for size in reverse 0..min(page.size, @depth + 1) {
     invariant every pattern, _ in @by_pattern {
-      if matches(pattern, page) { pattern.is_prefix and pattern.page.size < size }
+      if pattern.is_prefix and matches(pattern, page) { pattern.page.size < size }
     }
 
     if not @prefix_sizes.has(size) { continue }  // This saves copying and hashing each prefix.

@@ -1,5 +1,5 @@
 // A slow, plain version of --whole, on text. It calls none of the program's code.
-import ./model { Redirect }
+import ./model { Input, Redirect, browse, redirect_for }
 
 fn leads_to(rule: Redirect, other: Redirect) -> Bool {
   (target, source) = (rule.to.folder(), other.from.folder())
@@ -24,4 +24,53 @@ pub fn circular_rules(redirects: [Redirect]) -> List<Int> {
 
     reached.has(start)
   })
+}
+
+// Most generated maps have a loop. This leaves out each rule that would make one.
+pub fn without_loops(input: Input) -> Input {
+  var kept = List<Redirect>()
+  for redirect in input.redirects {
+    if not has_loop(kept + [redirect]) { kept.push(redirect) }
+  }
+
+  Input { ..input, redirects: kept }
+}
+
+pub fn has_loop(redirects: [Redirect]) -> Bool {
+  redirects.any(redirect => browse(redirects, redirect.source()) is none)
+}
+
+// Where an address is sent, and the pages that it's at on the way, from the first to the last.
+pub data Trip { address: Text, pages: List<Text> }
+
+// Sends an address that isn't listed, a hop at a time.
+pub fn send(redirects: [Redirect], circular: [Int], start: Str) -> Trip {
+  var url: Text = start, query = "", fragment = "", pages: List<Text> = [start]
+  var shortest_rest = Int.max_value(), circular_cuts = 0, goes_to_end = false
+  while redirect_for(redirects, url) is some(at) {
+    redirect = redirects[at]
+    if redirect.kind != :prefix_to_prefix { goes_to_end = true }
+    if not goes_to_end and url.size - redirect.from.folder().size < shortest_rest {
+      shortest_rest = url.size - redirect.from.folder().size
+      if circular.has(at) { circular_cuts += 1 }
+      if circular_cuts == 2 { break }
+    }
+
+    url = redirect.applied_to(url)
+    pages.push(url)
+    (own_query, own_fragment) = redirect.extra.text.cut('#')
+    if own_query != "" { query = own_query }
+    if own_fragment is some(name) { fragment = "#{name}" }
+  }
+
+  Trip { address: url + query + fragment, pages }
+}
+
+// Lists every address in a folder that's at most this many folders further down, and is made of
+// the generated names and one other.
+pub fn addresses_in(folder: Str, depth: Int) -> List<Text> {
+  names: List<Text> = ["a", "%C3%A9", "other"]
+  pages: List<Text> = ([""] + names).map(name => "{folder}{name}")
+  if depth == 0 { return pages }
+  pages + names.flat_map(name => addresses_in("{folder}{name}/", depth - 1))
 }
