@@ -193,8 +193,7 @@ fn Writer.page(self, page: Page) -> Text {
 fn Writer.rule(self, rule: Rule) -> Text {
   claim result.starts_with("  line {rule.line}: ")
 
-  from = if rule.from.is_prefix { rule.from.page + ["*"] } else { rule.from.page }
-  to = if rule.keeps_rest { Address { ..rule.to, page: rule.to.page + ["*"] } } else { rule.to }
+  (from, to) = (rule.written_from(), rule.written_to())
 
   // A target's path is read as being on its rule's origin, which may not be the site's.
   target = if from[0] == @home[0] { @address(to) } else { to.text() }

@@ -16,6 +16,15 @@ pub data Rule {
   keeps_rest: Bool,  // What follows the prefix is added to the target.
 }
 
+// Returns the rule's `from` as a rules file has it, with a * for a prefix.
+pub fn Rule.written_from(self) -> Page {
+  if @from.is_prefix { @from.page + ["*"] } else { @from.page }
+}
+
+pub fn Rule.written_to(self) -> Address {
+  if @keeps_rest { Address { ..@to, page: @to.page + ["*"] } } else { @to }
+}
+
 pub type Rules {
   pub readonly by_pattern: Map<Pattern, Rule> = Map(),
   pub readonly depth: Size = 0,  // No pattern or target has more segments than this.

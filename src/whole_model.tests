@@ -74,3 +74,53 @@ pub fn addresses_in(folder: Str, depth: Int) -> List<Text> {
   if depth == 0 { return pages }
   pages + names.flat_map(name => addresses_in("{folder}{name}/", depth - 1))
 }
+
+// Returns the printed map's rows, in order. The input can't have a loop.
+pub fn rows_for(input: Input) -> List<(Text, Text)> {
+  redirects = input.redirects
+  circular = circular_rules(redirects)
+  named: List<Text> = redirects.map(redirect => redirect.source().trim_suffix("*"))
+  listed = named + input.others.map(spot => spot.url())
+
+  // A folder comes after those around it, so its row is judged after theirs.
+  var folders = model.Origin.all.map(origin => "{origin.url()}/"), done = 0
+  var prefixes = List<(Text, Text)>(), pages = Set.of(listed)
+  while folders.get(done) is some(next) {
+    folder = copy next
+    done += 1
+    trip = send(redirects, circular, "{folder}*")
+    if trip.address != first_match(prefixes, "{folder}*") {
+      prefixes.insert(0, ("{folder}*", trip.address))
+    }
+
+    // The addresses here all go the same way, unless they pass a folder that has a rule inside it.
+    pages.extend(["", "a", "%C3%A9"].map(name => "{folder}{name}"))
+    passed = trip.pages.filter_map(page => page.strip_suffix("*"))
+    for name in ["a", "%C3%A9"] {
+      if passed.any(at => named.any(source => source.starts_with("{at}{name}/"))) {
+        folders.push("{folder}{name}/")
+      }
+    }
+  }
+
+  var exact = List<(Text, Text)>()
+  for page in pages {
+    end = browse(redirects, page) else panic("there's no loop")
+    target = if listed.has(page) { end.address } else { send(redirects, circular, page).address }
+    if target != first_match(prefixes, page) { exact.push((page, target)) }
+  }
+
+  exact.sorted() + prefixes.sorted_by(row => (-row.0.count("/"), row.0[..]))
+}
+
+// Returns where a server that takes the first match sends an address, or else the address itself.
+pub fn first_match(rows: [(Text, Text)], url: Str) -> Text {
+  for (from, to) in rows {
+    if from == url { return to }
+    if from.strip_suffix("*") is some(folder) and url.strip_prefix(folder) is some(rest) {
+      return to.replace("*", rest)
+    }
+  }
+
+  url
+}
