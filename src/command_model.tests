@@ -1,9 +1,10 @@
 // All that the command should print, worked out from the plain browser in model.tests.
 import ./model { Input, Redirect, browse, redirect_for }
+import ./whole_model
 
 pub data Printed { stdout: Text, stderr: Text, exit_code: Int }
 
-pub fn printed_for(input: Input) -> Printed {
+pub fn printed_for(input: Input, is_whole: Bool = false) -> Printed {
   redirects = input.redirects
   named: List<Text> = redirects.map(redirect => redirect.source().trim_suffix("*"))
   listed = Set.of(named + input.others.map(spot => spot.url())).keys()
@@ -24,6 +25,14 @@ pub fn printed_for(input: Input) -> Printed {
   loops = loop_entries(redirects, listed + prefixes)
   (dead_ends, indexes) = missing_entries(input, listed + prefixes)
   var stderr = (loops + dead_ends + indexes + warning_entries(input)).join("")
+  if is_whole and loops.is_empty() {
+    for at in whole_model.circular_rules(redirects) {
+      stderr.add(
+        "circular: some addresses may still take several hops\n" + rule_line(redirects, at)
+      )
+    }
+  }
+
   stderr.add(listed.size.with_noun("old address", "old addresses"))
   stderr.add(", {moved.with_noun("redirect")} ({shortened} shortened)")
   stderr.add(", {loops.size.with_noun("loop")}, {dead_ends.size.with_noun("dead end")}\n")
@@ -32,7 +41,16 @@ pub fn printed_for(input: Input) -> Printed {
     stderr.add(" on another site.\n")
   }
 
-  if prefixes.size > 0 {
+  if is_whole and loops.is_empty() {
+    rows = whole_model.rows_for(input)
+    stdout = "from,to\n" + rows.map(((from, to)) => model.csv_row(from, to)).join("")
+    starred = rows.count(((from, _)) => from.has('*'))
+    stderr.add("whole map: {(rows.size - starred).with_noun("exact row")}")
+    stderr.add(", {starred.with_noun("prefix row")}\n")
+  } else if is_whole {
+    stdout = ""
+    stderr.add("no whole map: mend the loops first\n")
+  } else if prefixes.size > 0 {
     stderr.add("Addresses that weren't listed still need your prefix rules.\n")
   }
 

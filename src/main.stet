@@ -1,16 +1,18 @@
-// flatten-redirects --site URL [--old FILE]... RULES LIVE
+// flatten-redirects --site URL [--old FILE]... [--whole] RULES LIVE
 //
-// Prints a single-hop redirect for every listed old address, and a report on standard error.
+// Prints a single-hop redirect for every listed old address, or a whole map that can replace the
+// rules, and a report on standard error.
 import cli
 import io
 import system
 import unix { Stderr }
 import ./address { Page }
-import ./flatten
+import ./flatten { Flattened }
 import ./inputs { Input, Mistakes }
-import ./report { Report, is_the_report }
+import ./report { Output, Report, is_the_report }
 import ./rules { Rules }
 import ./survey
+import ./whole
 
 // Collapses chains of redirects into single hops.
 data Options {
@@ -18,10 +20,11 @@ data Options {
   live: cli.File,       // the pages that exist, one on each line
   site: Text,           // the site that paths belong to, such as https://example.com
   old: List<cli.File>,  // more old addresses to flatten, one on each line
+  is_whole: Bool,       // print a map that can replace the rules, with prefix rows too
 }
 
 Options is cli.Cli {
-  rules as "RULES", live as "LIVE", site as "--site URL", old as "--old FILE"
+  rules as "RULES", live as "LIVE", site as "--site URL", old as "--old FILE", is_whole as "--whole"
 }
 
 type BadInput { messages: List<Text> }
@@ -50,6 +53,19 @@ fn read_input(options: Options) -> Input {
   Input { home, written, live, others }
 }
 
+fn output_for(options: Options, rules: Rules, flat: Flattened) -> Output {
+  if not options.is_whole { return :listed }
+  if whole.build(rules, flat) is some(map) { :whole(map) } else { :withheld }
+}
+
+fn csv_for(output: Output, flat: Flattened) -> Text {
+  match output {
+    :listed => flatten.as_csv(flat.redirects)
+    :whole(map) => flatten.as_csv(map.redirects())
+    :withheld => ""
+  }
+}
+
 fn run(options: Options) -> u8 {
   claim read_input.calls.size <= 1 and Stderr.write.calls.size <= 1
 
@@ -57,8 +73,9 @@ fn run(options: Options) -> u8 {
   claim if succeeds and result != 3 {
     any read_input(_) returned input {
       rules = Rules.of(input.written)
-      io.printed() == flatten.as_csv(flatten.flatten(rules, input.others).redirects).bytes
-        and any Report.new(_, _, _) returned found {
+      flat = flatten.flatten(rules, input.others)
+      io.printed() == csv_for(output_for(options, rules, flat), flat).bytes
+        and any Report.new(_, _, _, _) returned found {
           is_the_report(input, rules, found) and Stderr.write(found.text() + "\n") returned :done
         }
     }
@@ -79,11 +96,12 @@ fn run(options: Options) -> u8 {
   input = read_input(options)
   rules = Rules.of(input.written)
   flat = flatten.flatten(rules, input.others)
-  io.write_stdout(flatten.as_csv(flat.redirects)) catch e {
+  output = output_for(options, rules, flat)
+  io.write_stdout(csv_for(output, flat)) catch e {
     return io.report(3, "flatten-redirects: the output is incomplete: {e}")
   }
 
-  found = Report.new(input, rules, flat.outcomes)
+  found = Report.new(input, rules, flat.outcomes, output)
 
   // io.print_error would ignore a failure. There's nothing for it to escape, since an address with
   // a control character is refused.

@@ -5,11 +5,18 @@ import ./findings { Site }
 import ./inputs { Input }
 import ./rules { Rule, Rules }
 import ./survey { Finding, are_the_findings, are_the_outcomes }
+import ./whole { WholeMap }
+
+// What goes to standard output.
+pub type Output =
+  | listed  // A redirect for each listed address.
+  | whole(WholeMap)
+  | withheld  // A whole map was asked for, but there's a loop.
 
 pub data Report {
   findings: List<Finding>,
   entries: List<List<Text>>,  // For each finding, a heading and the lines below it.
-  closing: List<Text>,        // The totals, and what wasn't checked.
+  closing: List<Text>,        // Any circular rules, the totals, and the notes below them.
   is_broken: Bool,
 }
 
@@ -83,7 +90,7 @@ pub spec fn names(line: [u8], label: [u8], home: Page, page: Page, ending: [u8])
       and line == label + url[origin.size..] + ending)
 }
 
-pub fn Report.new(input: Input, rules: Rules, listed: [Outcome]) -> Report {
+pub fn Report.new(input: Input, rules: Rules, listed: [Outcome], output: Output) -> Report {
   proved require are_the_outcomes(input, rules, listed)
   claim terminates
   claim is_the_report(input, rules, result)
@@ -97,7 +104,9 @@ pub fn Report.new(input: Input, rules: Rules, listed: [Outcome]) -> Report {
 
   writer = Writer { home: input.home, by_line: Map.of(input.written, rule => (rule.line, rule)) }
   entries = found.map(finding => writer.entry(finding))
-  closing = [summary(listed, loops, dead_ends)] + caveats(listed, rules, site)
+  closing = writer.circular_warnings(output)
+    + [summary(listed, loops, dead_ends)]
+    + caveats(listed, rules, site, output)
   Report { findings: found, entries, closing, is_broken: loops + dead_ends > 0 }
 }
 
@@ -121,7 +130,7 @@ fn summary(listed: [Outcome], loops: Int, dead_ends: Int) -> Text {
   ].join(", ")
 }
 
-fn caveats(listed: [Outcome], rules: Rules, site: Site) -> List<Text> {
+fn caveats(listed: [Outcome], rules: Rules, site: Site, output: Output) -> List<Text> {
   var lines = List<Text>()
   elsewhere =
     listed.count(outcome => outcome.fate is :ends(target, _) and not site.owns(target.page))
@@ -131,8 +140,16 @@ fn caveats(listed: [Outcome], rules: Rules, site: Site) -> List<Text> {
     )
   }
 
-  if rules.by_pattern.any((pattern, _) => pattern.is_prefix) {
-    lines.push("Addresses that weren't listed still need your prefix rules.")
+  match output {
+    :listed => if rules.by_pattern.any((pattern, _) => pattern.is_prefix) {
+      lines.push("Addresses that weren't listed still need your prefix rules.")
+    }
+    :whole(map) => {
+      exact = map.rows.by_pattern.count((pattern, _) => not pattern.is_prefix)
+      prefix = map.rows.by_pattern.size - exact
+      lines.push("whole map: {exact.with_noun("exact row")}, {prefix.with_noun("prefix row")}")
+    }
+    :withheld => lines.push("no whole map: mend the loops first")
   }
 
   lines
@@ -172,6 +189,12 @@ fn Writer.entry(self, finding: Finding) -> List<Text> {
       @rule(hidden.rule),
     ]
   }
+}
+
+fn Writer.circular_warnings(self, output: Output) -> List<Text> {
+  :whole(map) = output else return []
+  map.circular.values()
+    .flat_map(rule => ["circular: some addresses may still take several hops", @rule(rule)])
 }
 
 // Leaves off the site's origin, unless what's left would look like a host.

@@ -72,7 +72,7 @@ test "the report is the model's for every map of up to four pieces" {
     }
 
     rules = Rules.of(input.written)
-    report = Report.new(input, rules, flatten.flatten(rules, input.others).outcomes)
+    report = Report.new(input, rules, flatten.flatten(rules, input.others).outcomes, :listed)
     expected = command_model.printed_for(map)
     expect report.text() + "\n" == expected.stderr
     expect report.is_broken == (expected.exit_code == 1)
