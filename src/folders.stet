@@ -56,6 +56,12 @@ pub fn Folders.has(self, folder: Page) -> Bool {
   @pages.get(at) is some(page) and folder.size < page.size and page[..folder.size] == folder
 }
 
+// Returns the pages that are inside a folder, at any depth.
+pub fn Folders.pages_in(self, folder: Page) -> [Page] {
+  after = @pages[@pages.partition_point(page => page <= folder)..]
+  after[..after.partition_point(page => folder.size < page.size and page[..folder.size] == folder)]
+}
+
 proof fn sorts_together(folder: Page, between: Page, page: Page) {
   require is_inside(page, folder)
   claim folder < page

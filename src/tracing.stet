@@ -4,7 +4,7 @@
 // of each address, so it doesn't cut. A prefix rule that's deeper inside the folder always does.
 import ./address { Address, Page }
 import ./chains
-import ./folders { child }
+import ./folders { Folders, child }
 import ./routes { Route, staying_in }
 import ./rules { Pattern, Rule, Rules, redirected }
 
@@ -14,13 +14,10 @@ data Arrival {
   has_circled: Bool,  // A circular rule has cut them already.
 }
 
-// The names in a folder that have a rule, or have one somewhere inside them.
-data Names { pages: Set<Text> = Set(), folders: Set<Text> = Set() }
-
 pub type Tracer {
   rules: Rules,
   circular: Map<Pattern, Rule>,
-  names: Map<Page, Names>,
+  sources: Folders,          // Each rule's own address.
   ends: Map<Page, Address>,  // Where the chain ends from each target that's one page.
 }
 
@@ -31,20 +28,7 @@ pub fn Traced.new() -> Traced { Traced {} }
 
 // The rules can't have a loop, or tracing wouldn't finish.
 pub fn Tracer.new(rules: Rules, circular: Map<Pattern, Rule>) -> Tracer {
-  Tracer { rules, circular, names: names_by_folder(rules), ends: ends_of_targets(rules) }
-}
-
-fn names_by_folder(rules: Rules) -> Map<Page, Names> {
-  var all = Map<Page, Names>()
-  for pattern, _ in rules.by_pattern {
-    for at, name in pattern.page {
-      edit names = all.get_or_insert(copy pattern.page[..at], Names {})
-      is_page = not pattern.is_prefix and at == pattern.page.size - 1
-      if is_page { names.pages.add(name) } else { names.folders.add(name) }
-    }
-  }
-
-  all
+  Tracer { rules, circular, sources: Folders.new([], rules), ends: ends_of_targets(rules) }
 }
 
 fn ends_of_targets(rules: Rules) -> Map<Page, Address> {
@@ -123,13 +107,17 @@ fn Tracer.with_inner_rules(
   arrival: Arrival,
   edit traced: Traced,
 ) -> Route {
-  names = @names.get(arrival.folder) else return route
-  for name in names.pages {
-    rule = @rules.by_pattern[Pattern { page: child(arrival.folder, name), is_prefix: false }]
-    route.set_page(name, @end_of(rule))
+  var subfolders = Set<Text>()
+  for page in @sources.pages_in(arrival.folder) {
+    name = page[arrival.folder.size]
+    if page.size > arrival.folder.size + 1 {
+      subfolders.add(name)
+    } else if @rules.by_pattern.get(Pattern { page, is_prefix: false }) is some(rule) {
+      route.set_page(name, @end_of(rule))
+    }
   }
 
-  for name in names.folders {
+  for name in subfolders {
     inner = Arrival { folder: child(arrival.folder, name), has_circled: arrival.has_circled }
     usual = if @rules.by_pattern.get(Pattern { page: inner.folder, is_prefix: true })
         is some(rule) {

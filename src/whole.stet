@@ -65,7 +65,7 @@ fn gives_the_same(outer: Rule, inner: Rule) -> Bool {
 fn Draft.into_rows(take self) -> Rules {
   Draft { prefixes, pages } = take self
   var rows = prefixes
-  for page, to in pages {
+  for (page, to) in take pages.into_list() {
     if not (rows.longest_prefix(page) is some(around) and around.target_for(page) == to) {
       rows.add(Rule { line: 0, from: Pattern { page, is_prefix: false }, to, keeps_rest: false })
     }
@@ -76,9 +76,14 @@ fn Draft.into_rows(take self) -> Rules {
 
 // Lists the rows as they're printed, so that the first one that matches is the one that applies.
 pub fn WholeMap.redirects(self) -> List<Redirect> {
-  var rows = @rows.by_pattern.map((_, row) => (place_of(row), row))
-  rows.sort_with((first, second) => first.0 < second.0)
-  rows.map(((_, row)) => Redirect { from: row.written_from(), to: row.written_to() })
+  rows = @rows.by_pattern
+  var places = List.filled_by(rows.size, at => (place_of(rows.value_at(at)), at))
+  places.sort()
+  places.map(((_, at)) => redirect_for(rows.value_at(at)))
+}
+
+fn redirect_for(row: Rule) -> Redirect {
+  Redirect { from: row.written_from(), to: row.written_to() }
 }
 
 // Exact rows come first, and then prefix rows from the deepest. Ties go by the bytes of `from`.
