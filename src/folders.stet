@@ -26,7 +26,7 @@ pub spec fn is_in_use(live: [Page], rules: Rules, folder: [Text]) -> Bool {
 
 // The live pages and each rule's own address. A set of all their folders would take memory that
 // grows with the square of a page's depth.
-pub type Folders { pages: List<Page> }
+pub type Folders { pub readonly pages: List<Page> }
   claim @pages.is_sorted()
 
 pub spec fn Folders.has_page_in(self, folder: [Text]) -> Bool {
@@ -36,6 +36,9 @@ pub spec fn Folders.has_page_in(self, folder: [Text]) -> Bool {
 
 pub fn Folders.new(live: [Page], rules: Rules) -> Folders {
   claim every folder: Page { result.has_page_in(folder) == is_in_use(live, rules, folder) }
+  claim every pattern, _ in rules.by_pattern {
+    result.pages.has(if pattern.is_prefix { pattern.page + [""] } else { pattern.page })
+  }
 
   var pages = live + rules.by_pattern.map((pattern, _) => pattern.own_address())
   pages.sort()
@@ -58,8 +61,34 @@ pub fn Folders.has(self, folder: Page) -> Bool {
 
 // Returns the pages that are inside a folder, at any depth.
 pub fn Folders.pages_in(self, folder: Page) -> [Page] {
-  after = @pages[@pages.partition_point(page => page <= folder)..]
-  after[..after.partition_point(page => folder.size < page.size and page[..folder.size] == folder)]
+  claim every page in result { is_inside(page, folder) }
+  claim every page in @pages {
+    if is_inside(page, folder) { result.has(page) }
+  }
+
+  start = @pages.partition_point(page => page <= folder)
+  var end = start
+  while @pages.get(end) is some(page)
+      and folder.size < page.size
+      and page[..folder.size] == folder {
+    invariant start <= end <= @pages.size
+      and every at in start..end { is_inside(@pages[at], folder) }
+
+    end += 1
+  }
+
+  prove every at, page in @pages {
+    if is_inside(page, folder) { start <= at < end }
+  } by {
+    sorts_together(folder, page, page)
+    prove start <= at
+    if end <= at {
+      prove folder < @pages[end] and @pages[end] <= page
+      sorts_together(folder, @pages[end], page)
+    }
+  }
+
+  @pages[start..end]
 }
 
 proof fn sorts_together(folder: Page, between: Page, page: Page) {

@@ -71,6 +71,21 @@ pub spec fn rule_for(rules: Rules, page: [Text]) -> Rule? {
   rules.by_pattern.values().first_where(rule => wins(rules, rule.from, page))
 }
 
+// If any rule matches a page, one of them applies.
+pub proof fn is_redirected(rules: Rules, pattern: Pattern, page: [Text]) {
+  require rules.by_pattern.has(pattern), matches(pattern, page)
+  claim rule_for(rules, page) is some(rule) and (rule.from == pattern or beats(rule.from, pattern))
+  decreases if pattern.is_prefix { page.size - pattern.page.size } else { 0 }
+
+  prove every other, _ in rules.by_pattern {
+    if other != pattern and matches(other, page) and not beats(pattern, other) {
+      rule_for(rules, page) is some(rule) and beats(rule.from, pattern)
+    }
+  } by {
+    is_redirected(rules, other, page)
+  }
+}
+
 pub fn Rules.new() -> Rules { Rules {} }
 
 // Returns the rules that are in force.

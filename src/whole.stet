@@ -19,7 +19,7 @@ pub fn build(rules: Rules, flat: Flattened) -> WholeMap? {
   if has_loop(flat.outcomes) or has_loop(findings.unlisted_outcomes(rules)) { return none }
 
   circles = circular.find_all(rules)
-  var draft = draft_for(rules, Tracer.new(rules, circles))
+  var draft = draft_for(Tracer.new(rules, circles))
 
   // A listed address goes to its end, even past circular rules.
   for redirect in flat.redirects { draft.pages[redirect.from] = redirect.to }
@@ -31,7 +31,8 @@ fn has_loop(outcomes: [Outcome]) -> Bool { outcomes.any(outcome => outcome.fate 
 // The prefix rows, and the pages that may need an exact row.
 data Draft { prefixes: Rules, pages: Map<Page, Address> }
 
-fn draft_for(rules: Rules, tracer: Tracer) -> Draft {
+fn draft_for(tracer: Tracer) -> Draft {
+  rules = tracer.rules
   var draft = Draft { prefixes: Rules.new(), pages: Map() }, traced = Traced.new()
   for pattern, rule in rules.by_pattern {
     // A prefix that's inside another is part of that one's route.
