@@ -7,6 +7,7 @@ import io
 import system
 import unix { Stderr }
 import ./address { Page }
+import ./browser { is_endless }
 import ./flatten { Flattened }
 import ./inputs { Input, Mistakes }
 import ./report { Output, Report, is_the_report }
@@ -53,9 +54,21 @@ fn read_input(options: Options) -> Input {
   Input { home, written, live, others }
 }
 
-fn output_for(options: Options, rules: Rules, flat: Flattened) -> Output {
+spec fn is_the_output(options: Options, input: Input, rules: Rules, output: Output) -> Bool {
+  opaque
+  match output {
+    :listed => not options.is_whole
+    :whole(map) => options.is_whole and whole.is_the_map(rules, input.others, map)
+    :withheld => options.is_whole and any page: Page { is_endless(rules, page) }
+  }
+}
+
+fn output_for(options: Options, input: ProofOnly<Input>, rules: Rules, flat: Flattened) -> Output {
+  proved require survey.are_the_outcomes(input, rules, flat.outcomes)
+  claim is_the_output(options, input, rules, result)
+
   if not options.is_whole { return :listed }
-  if whole.build(rules, flat) is some(map) { :whole(map) } else { :withheld }
+  if whole.build(rules, flat.outcomes) is some(map) { :whole(map) } else { :withheld }
 }
 
 fn csv_for(output: Output, flat: Flattened) -> Text {
@@ -73,8 +86,14 @@ fn run(options: Options) -> u8 {
   claim if succeeds and result != 3 {
     any read_input(_) returned input {
       rules = Rules.of(input.written)
-      flat = flatten.flatten(rules, input.others)
-      io.printed() == csv_for(output_for(options, rules, flat), flat).bytes
+      (any output_for(_, _, _, _) returned output {
+        is_the_output(options, input, rules, output) and match output {
+          :listed =>
+            io.printed() == flatten.as_csv(flatten.flatten(rules, input.others).redirects).bytes
+          :whole(map) => io.printed() == flatten.as_csv(map.redirects()).bytes
+          :withheld => io.printed() == ""
+        }
+      })
         and any Report.new(_, _, _, _) returned found {
           is_the_report(input, rules, found) and Stderr.write(found.text() + "\n") returned :done
         }
@@ -96,7 +115,7 @@ fn run(options: Options) -> u8 {
   input = read_input(options)
   rules = Rules.of(input.written)
   flat = flatten.flatten(rules, input.others)
-  output = output_for(options, rules, flat)
+  output = output_for(options, proof_only(input), rules, flat)
   io.write_stdout(csv_for(output, flat)) catch e {
     return io.report(3, "flatten-redirects: the output is incomplete: {e}")
   }

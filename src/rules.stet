@@ -107,7 +107,16 @@ pub fn Rules.add(edit self, take rule: Rule) {
     other == old rule.from or @by_pattern.get(other) == (old @by_pattern).get(other)
   }
 
-  if @by_pattern.has(rule.from) { return }
+  if not @by_pattern.has(rule.from) { @put(rule) }
+}
+
+// Adds a rule, in place of any that has the same pattern.
+pub fn Rules.put(edit self, take rule: Rule) {
+  claim @by_pattern.get(old rule.from) == old rule
+  claim every other: Pattern {
+    other == old rule.from or @by_pattern.get(other) == (old @by_pattern).get(other)
+  }
+
   @depth = max(@depth, max(rule.from.page.size, rule.to.page.size))
   if rule.from.is_prefix { @prefix_sizes.add(rule.from.page.size) }
   @by_pattern[rule.from] = rule

@@ -4,7 +4,7 @@ import ./whole_model
 
 fn rows_of(lines: [Text], others: [Text] = []) -> List<(Text, Text)>? {
   all = rules_of(lines)
-  map = try build(all, flatten.flatten(all, others.map(url => at(url).page)))
+  map = try build(all, flatten.flatten(all, others.map(url => at(url).page)).outcomes)
   map.redirects().map(row => (page_text(row.from), row.to.text()))
 }
 
