@@ -102,6 +102,12 @@ pub fn unlisted_outcomes(rules: Rules) -> List<Outcome> {
     result.any(outcome => outcome.page == page) == is_stand_in(rules, page)
   }
 
+  claim every pattern, _ in rules.by_pattern {
+    if pattern.is_prefix {
+      any outcome in result { outcome.page == pattern.page + ["*"] }
+    }
+  }
+
   stand_ins = rules.by_pattern.filter_map((pattern, _) => {
     if pattern.is_prefix { some(pattern.page + ["*"]) } else { none }
   })

@@ -41,7 +41,7 @@ pub proof fn index_is_optional(input: Input, rules: Rules, all: [Finding], end: 
 }
 
 // No input can name a page * itself.
-spec fn has_no_star(rules: Rules) -> Bool {
+pub spec fn has_no_star(rules: Rules) -> Bool {
   every pattern, rule in rules.by_pattern {
     pattern.page.last() != "*" and rule.to.page.last() != "*"
   }

@@ -35,17 +35,20 @@ pub spec fn is_sent_to_end(rules: Rules, rows: Rules, page: [Text]) -> Bool {
   rule_for(rows, page) is some(row) and rule_for(rules, next_page(row, page)) is none
 }
 
+// Neither an exact rule's address nor a stand-in is caught in a loop.
+pub spec fn has_no_loop(rules: Rules) -> Bool {
+  every pattern, _ in rules.by_pattern {
+    not is_endless(rules, if pattern.is_prefix { pattern.page + ["*"] } else { pattern.page })
+  }
+}
+
 // **There's only a map if nothing loops, and it takes each listed address straight to its end.**
 pub spec fn is_the_map(rules: Rules, others: [Page], map: WholeMap) -> Bool {
-  can_replace(rules, map)
-    and (every page: Page {
-      if is_listed(rules, others, page) or is_stand_in(rules, page) { not is_endless(rules, page) }
-    })
-    and every page: Page {
-      if is_listed(rules, others, page) and rule_for(rules, page) is not none {
-        is_sent_to_end(rules, map.rows, page)
-      }
+  can_replace(rules, map) and has_no_loop(rules) and every page: Page {
+    if is_listed(rules, others, page) and rule_for(rules, page) is not none {
+      is_sent_to_end(rules, map.rows, page)
     }
+  }
 }
 
 // Returns none if there's a loop, since a prefix row can't leave an address out.
@@ -58,7 +61,7 @@ pub fn build(rules: Rules, listed: [Outcome]) -> WholeMap? {
   claim (result is none)
     == ((any outcome in listed { is_endless(rules, outcome.page) })
       or any page: Page { is_stand_in(rules, page) and is_endless(rules, page) })
-  claim if result is some(map) { can_replace(rules, map) }
+  claim if result is some(map) { can_replace(rules, map) and has_no_loop(rules) }
   claim if result is some(map) {
     every outcome in listed {
       rule_for(rules, outcome.page) is none or is_sent_to_end(rules, map.rows, outcome.page)

@@ -1,0 +1,56 @@
+// Why any loop catches an exact rule's address or a stand-in.
+part of whole_promises
+
+// An address meets the same rules as its folder's stand-in, until it meets an exact rule or a
+// deeper prefix. That one's own stand-in then takes over, with a shorter rest.
+proof fn ends_like_stand_in(rules: Rules, folder: [Text], rest: [Text], hops: Int) {
+  require has_no_star(rules), has_no_loop(rules), rest.size > 0
+  require not lasts(rules, folder + ["*"], hops)
+  claim not is_endless(rules, folder + rest)
+  decreases (rest.size, max(hops, 0))
+
+  page = folder + rest
+  if rule_for(rules, page) is some(rule) {
+    if not rule.from.is_prefix { return }
+    if rule.from.page.size > folder.size {
+      shorter = page[rule.from.page.size..]
+      prove page == rule.from.page + shorter
+      prove every other: Hops {
+        if not lasts(rules, rule.from.page + ["*"], other.count) { not is_endless(rules, page) }
+      } by {
+        ends_like_stand_in(rules, rule.from.page, shorter, other.count)
+      }
+    } else {
+      stand_in_goes_along(rules, folder, rest)
+      if rule.keeps_rest {
+        next = next_page(rule, folder)
+        prove next_page(rule, folder + ["*"]) == next + ["*"]
+          and next_page(rule, page) == next + rest
+        ends_like_stand_in(rules, next, rest, hops - 1)
+      } else {
+        prove not lasts(rules, rule.to.page, Hops { count: hops - 1 }.count)
+      }
+
+      ends_if_next_does(rules, page)
+    }
+  } else {
+    prove not lasts(rules, page, Hops { count: 1 }.count)
+  }
+}
+
+proof fn stand_in_goes_along(rules: Rules, folder: [Text], rest: [Text]) {
+  require has_no_star(rules), rest.size > 0
+  require rule_for(rules, folder + rest) is some(rule) and rule.from.page.size <= folder.size
+  claim rule_for(rules, folder + ["*"]) == rule_for(rules, folder + rest)
+}
+
+proof fn ends_if_next_does(rules: Rules, page: [Text]) {
+  require not is_endless(rules, browser.step(rules, page))
+  claim not is_endless(rules, page)
+
+  prove every hops: Hops {
+    if not lasts(rules, browser.step(rules, page), hops.count) { not is_endless(rules, page) }
+  } by {
+    prove not lasts(rules, page, Hops { count: hops.count + 1 }.count)
+  }
+}
