@@ -57,7 +57,8 @@ The report goes to standard error:
 
 The old addresses are those in the `from` column. To flatten more, such as the pages under a prefix
 that an old sitemap has, list them in a file and add `--old FILE`, once for each file. The output
-has only exact redirects, so mend any loops, and keep your prefix rules beside it.
+has only exact redirects, so mend any loops, and keep your prefix rules beside it. Or ask for
+[a whole map](#a-whole-map), which replaces them.
 
 A prefix rule that keeps the rest is judged by the folder that its chain ends in. A folder is *in
 use* if a live page, or any rule's `from`, is inside it at any depth. `/news/` is inside the folder
@@ -79,15 +80,57 @@ any of them. If its folder is in use, it gets a warning, and otherwise only the 
 | Exit code | Meaning |
 |-|-|
 | 0 | There are no loops or dead ends. There may be warnings, such as a lost query or no index. |
-| 1 | There's a loop or a dead end. The redirects are still printed. |
+| 1 | There's a loop or a dead end. The redirects are still printed, but a loop leaves no whole map. |
 | 2 | An input has a mistake, such as a tab that urllib.parse would silently drop. Nothing is flattened. |
 | 3 | The redirects or the report couldn't be written. |
+
+## A whole map
+With `--whole`, the output has prefix rows too, and is one file to install in place of your rules.
+It sends every address, listed or not, to the end of its old chain in one hop, with the same query
+and fragment, and it redirects nothing else. The rules `/weblog/*,/blog/*`, `/blog/*,/news/*` and
+`/news/hi,/hello` give:
+
+    from,to
+    https://example.com/blog/hi,https://example.com/hello
+    https://example.com/news/hi,https://example.com/hello
+    https://example.com/weblog/hi,https://example.com/hello
+    https://example.com/blog/*,https://example.com/news/*
+    https://example.com/weblog/*,https://example.com/news/*
+
+- A row is left out if the longest prefix row around it gives the same target, query and fragment.
+- Exact rows come first, by the bytes of `from`. Prefix rows follow, from those with the most
+  slashes, so a server that takes the first match gives the same answers.
+- If there's any loop, nothing is printed, not even the header. A dead end keeps its rows.
+- **The rows can far outnumber the rules,** and there's no limit on them. A rule gives rows under
+  every prefix that leads to it, so 1,000 prefixes that lead to 1,000 exact rules give a million.
+
+The findings, totals and exit code are as without `--whole`. The report ends with a line such as
+`whole map: 3 exact rows, 2 prefix rows`, or else `no whole map: mend the loops first`.
+
+**Circular rules** are the one exception to single hops. `/en/*,/*` applies any number of times to
+`/en/en/en/x`, which no finite map can do in one. Among the rules in force that keep the rest, one
+*leads to* another if its target folder and the other's `from` folder are the same, or either is
+inside the other. A rule that leads back to itself, directly or through others, gets a warning:
+
+    circular: some addresses may still take several hops
+      line 2: /en/* -> /*
+
+A hop *cuts* if it keeps a shorter rest than every earlier hop of its chain. An address that isn't
+listed is sent as far as it gets just before its second cut by any circular rule, and the map takes
+it on from there. So with `/english/*,/en/*` as well, `/english/x` goes straight to `/x`, but
+`/english/en/x` goes to `/en/x`. A chain that has met an exact rule or a fixed target by then goes
+to its end. So does a listed address: an exact `from`, a prefix's own address, or one in `--old`.
+
+20,000 rules, half of them prefixes, under three rules for whole hosts, take about 3 seconds and
+140 MB. A million rows take about 900 MB. Memory also grows with the square of a rule's depth, to
+about 350 MB for one that's 2,000 folders deep. One chain of 20,000 cuts fits on the stack, but one
+of 60,000 doesn't.
 
 ## What's proved
 The proofs start from the rules and pages as they've been read, whatever those are, and end at the
 text that's printed and the exit code. src/browser.stet says what they take a browser to do.
 
-**The redirects**
+**The redirects,** without `--whole`
 - A flattened redirect ends at exactly the address that its chain reached, whatever query and
   fragment the visitor has, and no rule redirects that address again.
 - At every hop, an exact rule beats a prefix rule, and a longer prefix beats a shorter one. Of two
@@ -95,6 +138,15 @@ text that's printed and the exit code. src/browser.stet says what they take a br
 - An address caught in a loop is never given a destination. Every other listed address that a rule
   matches gets one redirect, and nothing else gets any.
 - A CSV reader finds a header and exactly those redirects in what's printed, each as a whole URL.
+
+**The whole map,** for every address, listed or not
+- Under the map alone, every visitor ends at exactly the address, query and fragment that the rules
+  took them to, in no more hops. It redirects just the addresses that the rules do.
+- A listed address takes at most one hop. If no circular rule was found, so does every other.
+  Finding them is only tested.
+- If any address is caught in a loop, nothing is printed. This assumes that no rule names a page `*`
+  itself, as below. If none is caught, the map is printed.
+- A CSV reader finds a header and exactly the map's rows in what's printed, with a `*` for a prefix.
 
 **The report** covers the listed addresses, and a stand-in such as `/blog/*` for each prefix. A
 stand-in whose end keeps the `*` ends in that folder, and not at a page. Nothing is proved of other
@@ -121,9 +173,9 @@ addresses under a prefix, so list those that matter in `--old`.
 - The exit code is 3 exactly when writing the redirects or the report fails. Otherwise, once the
   input is read, it's 1 if there's such a loop or dead end, and 0 if there's none. If the input is
   refused, it's 2, and no redirect is printed.
-- Flattening and reporting always finish, though there's no limit on hops. That doesn't say how
-  soon, or rule out a crash. Prefix rules can be made to double a chain's length with each rule, and
-  about 25 of those could use up the memory.
+- Flattening the listed addresses and reporting always finish, though there's no limit on hops. That
+  doesn't say how soon, or rule out a crash. Prefix rules can be made to double a chain's length
+  with each rule, and about 25 of those could use up the memory.
 
 **Checked on every call:** the parts that urllib.parse splits an address into join up to exactly
 what was written, or the address is refused.
@@ -134,8 +186,12 @@ what was written, or the address is refused.
   or `#` in a path, which a printed URL needs to be read back.
 - In the report, the text of a rule after its line number, the order, the totals and the notes below
   them, and that each loop, missing page and folder is listed just once.
+- In a whole map, which rules are circular and their warnings, just where an address stops short,
+  that no row is needless, the order of the rows, reading them back as rules, and that making the
+  map always finishes.
 
-All that the command prints is compared with a plain model's, on generated maps with several
-schemes, hosts and ports, relative targets and escapes. So is the report of every small map from a
-set of pieces that meet in one folder. It's also run on maps of up to 40,000 rules, on 10,000 prefix
-rules with 100,000 live pages, and with rules 500 folders deep, which take a few seconds.
+All that the command prints, with and without `--whole`, is compared with a plain model's, on
+generated maps with several schemes, hosts and ports, relative targets and escapes. So is the report
+of every small map from a set of pieces that meet in one folder. It's also run on maps of up to
+40,000 rules, on 10,000 prefix rules with 100,000 live pages, with rules 500 folders deep, and on
+whole maps of 20,000 rules in several shapes, which take a few seconds.
