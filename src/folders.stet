@@ -84,6 +84,8 @@ pub fn Folders.pages_in(self, folder: Page) -> [Page] {
     prove start <= at
     if end <= at {
       prove folder < @pages[end] and @pages[end] <= page
+
+      // The page that stopped the search would be inside the folder too.
       sorts_together(folder, @pages[end], page)
     }
   }

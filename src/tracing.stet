@@ -58,8 +58,6 @@ fn ends_of_targets(rules: Rules) -> Map<Page, Address> {
   targets = rules.by_pattern.values().filter(rule => not rule.keeps_rest).map(rule => rule.to.page)
   var ends = Map<Page, Address>()
   for outcome in chains.follow_all(rules, targets) {
-    invariant every page, end in ends { is_sent_or_stays(rules, false, page, visit_to(end)) }
-
     if outcome.fate is :ends(target, hops) {
       proof trips.shortcut_is_sent(rules, false, outcome.page, target, hops)
       ends[outcome.page] = target
@@ -88,7 +86,6 @@ pub fn Tracer.route_for(self, rule: Rule, edit traced: Traced) -> Route {
     }
   } by {
     rules.is_redirected(@rules, rule.from, rule.from.page + rest.all)
-    prove is_right_at(self, start, rest.all, route.sends(rest.all))
   }
 
   route
@@ -117,8 +114,6 @@ fn Tracer.sent_by(self, rule: Rule, arrival: Arrival, edit traced: Traced) -> Ro
       )
     }
   } by {
-    prove next_page(rule, arrival.folder + rest.all) == next.folder + rest.all
-    prove is_right_at(self, next, rest.all, later.sends(rest.all))
     trips.one_hop_earlier(
       @rules,
       @may_stop(),
@@ -166,7 +161,6 @@ fn Tracer.end_of(self, rule: Rule) -> Address {
     }
   } by {
     trips.one_hop_earlier(@rules, false, page.all, rule, visit_to(end))
-    unfold is_sent(@rules, false, page.all, trips.carried(visit_to(rule.to), visit_to(end)))
   }
 
   redirected(rule.to, end)
@@ -193,10 +187,6 @@ fn Tracer.rule_around(self, arrival: Arrival) -> read Rule? {
     if around is some(rule) {
       rules.is_redirected(@rules, rule.from, arrival.folder + rest.all)
     }
-
-    if rule_for(@rules, arrival.folder + rest.all) is some(rule) {
-      prove rules.matches(rule.from, arrival.folder + [""])
-    }
   }
 
   around
@@ -209,11 +199,7 @@ fn Tracer.trace(self, arrival: Arrival, edit traced: Traced) -> Route {
   if traced.routes.get(arrival) is some(route) { return route }
 
   // Starting at the far end keeps a long chain from overflowing the stack.
-  for later in reverse @untraced_after(arrival, traced) {
-    invariant traced.is_from(self)
-
-    _ = @trace(later, edit traced)
-  }
+  for later in reverse @untraced_after(arrival, traced) { _ = @trace(later, edit traced) }
 
   usual = if @rule_around(arrival) is some(rule) {
     @sent_by(rule, arrival, edit traced)

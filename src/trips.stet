@@ -98,7 +98,5 @@ pub proof fn shortcut_is_sent(rules: Rules, may_stop: Bool, page: [Text], end: A
   claim if hops != 0 { is_sent(rules, may_stop, page, visit_to(end)) }
 
   chains.shortcut_ends(rules, page, end, hops)
-  prove landing(rules, bare(page), hops) == visit_to(end)
   landing_is_a_trip(rules, bare(page), hops)
-  prove trip(rules, page, Hops { count: hops }.count) == visit_to(end)
 }

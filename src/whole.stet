@@ -97,7 +97,6 @@ fn rows_under_prefixes(tracer: Tracer) -> Rules {
 
   var rows = Rules.new(), traced = Traced.new()
   for pattern, rule in tracer.rules.by_pattern {
-    invariant traced.is_from(tracer) and are_sound(tracer, rows)
     invariant every other, _ in tracer.rules.by_pattern {
       if not _rest.has(other) and is_outermost(tracer.rules, other) { rows.by_pattern.has(other) }
     }
@@ -143,7 +142,6 @@ fn add_folder(
   }
 
   for name, target in route.pages {
-    invariant are_sound(tracer, rows) and has_all_of(rows, old rows)
     invariant every done, _ in route.pages {
       _rest.has(done) or has_row_from(rows, folder + [done], folder.size + 1)
     }
@@ -153,9 +151,7 @@ fn add_folder(
     add_page(edit rows, tracer, page, target)
   }
 
-  spec with_pages = rows
   for name, inner in route.folders {
-    invariant are_sound(tracer, rows) and has_all_of(rows, with_pages)
     invariant every rest: Segments {
       if rest.all.size > 0 and not (rest.all.size > 1 and _rest.has(rest.all[0])) {
         is_sound_at(tracer, rows, longest, folder + rest.all, folder.size + 1)
@@ -163,10 +159,8 @@ fn add_folder(
     }
 
     subfolder = child(folder, name)
-    spec before = rows
     proof sends_all_inside(tracer, folder, route, name, inner.value)
     add_folder(edit rows, tracer, subfolder, inner.value, longest)
-    proof more_rows_do_no_harm(before, rows)
     proof is_sound_from_outside(tracer, rows, longest, folder, name)
   }
 
@@ -210,7 +204,6 @@ fn add_listed(edit rows: Rules, tracer: ProofOnly<Tracer>, listed: [Outcome]) {
   }
 
   for at, outcome in listed {
-    invariant are_sound(tracer, rows) and has_all_of(rows, old rows)
     invariant every done in listed[..at] {
       rule_for(tracer.rules, done.page) is none or is_sent_to_end(tracer.rules, rows, done.page)
     }

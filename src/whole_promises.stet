@@ -25,17 +25,14 @@ pub proof fn ends_the_same(rules: Rules, map: WholeMap, visit: Visit, hops: Int)
 
   decreases max(hops, 0)
 
-  redirects_the_same(rules, map, Segments { all: visit.page })
   if rule_for(map.rows, visit.page) is some(row) {
     next = carried(visit, hop(row, visit.page))
-    prove is_sent(rules, not map.circular.is_empty(), visit.page, hop(row, visit.page))
     prove every first: Hops {
       if first.count > 0 and trip(rules, visit.page, first.count) == hop(row, visit.page) {
         lands_within(map.rows, visit, hops, landing(rules, visit, hops))
       }
     } by {
       trips.lands_by_way_of(rules, visit, first.count, hops)
-      prove hops >= first.count
       ends_the_same(rules, map, next, hops - first.count)
       lands_a_hop_later(
         map.rows,
@@ -46,10 +43,6 @@ pub proof fn ends_the_same(rules: Rules, map: WholeMap, visit: Visit, hops: Int)
         landing(rules, visit, hops),
       )
     }
-
-    prove lands_within(map.rows, visit, hops, landing(rules, visit, hops))
-  } else {
-    prove landing(map.rows, visit, Hops { count: 0 }.count) == landing(rules, visit, hops)
   }
 }
 
@@ -90,11 +83,6 @@ pub proof fn takes_one_hop(rules: Rules, others: [Page], map: WholeMap, page: Se
   claim if rule_for(map.rows, page.all) is some(row) {
     rule_for(map.rows, next_page(row, page.all)) is none
   }
-
-  redirects_the_same(rules, map, page)
-  if rule_for(map.rows, page.all) is some(row) {
-    redirects_the_same(rules, map, Segments { all: next_page(row, page.all) })
-  }
 }
 
 // **If any address at all is caught in a loop, there's no map.**
@@ -105,7 +93,6 @@ pub proof fn nothing_loops(rules: Rules, others: [Page], map: WholeMap, page: [T
   if rule_for(rules, page) is some(rule) {
     if not rule.from.is_prefix { return }
     rest = page[rule.from.page.size..]
-    prove page == rule.from.page + rest
     prove every hops: Hops {
       if not lasts(rules, rule.from.page + ["*"], hops.count) { not is_endless(rules, page) }
     } by {

@@ -14,34 +14,22 @@ proof fn ends_like_stand_in(rules: Rules, folder: [Text], rest: [Text], hops: In
     if not rule.from.is_prefix { return }
     if rule.from.page.size > folder.size {
       shorter = page[rule.from.page.size..]
-      prove page == rule.from.page + shorter
       prove every other: Hops {
         if not lasts(rules, rule.from.page + ["*"], other.count) { not is_endless(rules, page) }
       } by {
         ends_like_stand_in(rules, rule.from.page, shorter, other.count)
       }
     } else {
-      stand_in_goes_along(rules, folder, rest)
+      // No rule names a page *, so the stand-in meets this rule too.
+      prove rule_for(rules, folder + ["*"]) == rule
       if rule.keeps_rest {
         next = next_page(rule, folder)
-        prove next_page(rule, folder + ["*"]) == next + ["*"]
-          and next_page(rule, page) == next + rest
         ends_like_stand_in(rules, next, rest, hops - 1)
-      } else {
-        prove not lasts(rules, rule.to.page, Hops { count: hops - 1 }.count)
       }
 
       ends_if_next_does(rules, page)
     }
-  } else {
-    prove not lasts(rules, page, Hops { count: 1 }.count)
   }
-}
-
-proof fn stand_in_goes_along(rules: Rules, folder: [Text], rest: [Text]) {
-  require has_no_star(rules), rest.size > 0
-  require rule_for(rules, folder + rest) is some(rule) and rule.from.page.size <= folder.size
-  claim rule_for(rules, folder + ["*"]) == rule_for(rules, folder + rest)
 }
 
 proof fn ends_if_next_does(rules: Rules, page: [Text]) {

@@ -51,11 +51,6 @@ proof fn inner_rule_has_source(all: Rules, folder: [Text], sources: [Page], rest
   }
 
   claim any page in sources { stands_for(all, folder, page, rest) }
-
-  if rule_for(all, folder + rest) is some(rule) {
-    own = if rule.from.is_prefix { rule.from.page + [""] } else { rule.from.page }
-    prove folders.is_inside(own, folder) and own[folder.size] == rest[0]
-  }
 }
 
 // A subfolder with no rule of its own has the same rules around it as its parent.
@@ -75,17 +70,6 @@ proof fn stays_usually_right(
   }
 
   claim is_usually_right(tracer, inner, inherited)
-
-  prove every rest: Segments {
-    if rest.all.size > 0 and not has_inner_rule(tracer.rules, inner.folder, rest.all) {
-      is_right_at(tracer, inner, rest.all, inherited.sends(rest.all))
-    }
-  } by {
-    longer = Segments { all: [name] + rest.all }
-    prove outer.folder + longer.all == inner.folder + rest.all
-    prove not has_inner_rule(tracer.rules, outer.folder, longer.all)
-    prove is_right_at(tracer, outer, longer.all, route.sends(longer.all))
-  }
 }
 
 proof fn is_right_from_outside(
@@ -101,9 +85,5 @@ proof fn is_right_from_outside(
     if rest.all.size > 1 and rest.all[0] == name {
       is_right_at(tracer, outer, rest.all, route.sends(rest.all[1..]))
     }
-  } by {
-    shorter = Segments { all: rest.all[1..] }
-    prove outer.folder + rest.all == inner.folder + shorter.all
-    prove is_right_at(tracer, inner, shorter.all, route.sends(shorter.all))
   }
 }
