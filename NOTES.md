@@ -1,7 +1,12 @@
 # Notes
 
 ## Open questions
-None.
+- The ticket for `--paths` asks for every address on `--site` as a path. In two cases that path would
+  mean another address, and break rules 1 and 12, so the full URL is kept. Is that what you want?
+  - A `to` whose `from` isn't on `--site`, since a path there stays on the scheme, host and port of
+    `from`. `http://a.test/*,https://a.test/*` would become `http://a.test/*,/*`, which is a loop.
+  - A path that starts with `//`, in either column. `https://a.test//b.test/x` would become
+    `//b.test/x`, which is on the host b.test.
 
 ## Rules that must always hold
 1. A flattened redirect takes a visitor to exactly the address that the original chain reached,
@@ -25,6 +30,8 @@ None.
 13. If no rule is circular, every redirect of the whole map takes one hop. A listed address always
     takes at most one.
 14. If any address is caught in a loop, no whole map is printed.
+15. `--paths` never adds, drops or moves a row, and each row still means the same as a rule.
+16. The report and the exit code are the same with and without `--paths`.
 
 ## Other rules
 - A prefix is whole folders: `/blog/*` matches `/blog/` and all below it, but not `/blog`. A `*`
