@@ -116,6 +116,16 @@ pub fn Address.text(self) -> Text {
   }.joined()
 }
 
+// Leaves off the site's origin, unless what's left would look like a host.
+pub fn Address.short_text(self, home: Page) -> Text {
+  full = @text()
+  if full.strip_prefix("{home[0]}/") is some(path) and not path.starts_with("/") {
+    "/{path}"
+  } else {
+    full
+  }
+}
+
 fn checked_parts(text: Str) -> Parts {
   if text.is_empty() { fail AddressError.blank }
   written = parts.split(text) catch e {

@@ -179,3 +179,23 @@ test "a host has no scheme or port" {
   expect host(read_full(each("http://a.test/b:c", "https://a.test:8")).page) == "a.test"
   expect host(read_full(each("http://[::1]", "http://[::1]:8")).page) == "[::1]"
 }
+
+fn short(url: Str) -> Text { read_full(url).short_text(read_full("https://a.test").page) }
+
+test "an address on the site is shortened to its path, query and fragment" {
+  expect short("https://a.test") == "/"
+  expect short("https://A.test:443?#") == "/?#"
+  expect short("https://a.test/é//b?to=https://a.test/#top") == "/%C3%A9//b?to=https://a.test/#top"
+}
+
+test "an address stays whole if it's elsewhere, or its path would look like a host" {
+  url = each(
+    "http://a.test/x",
+    "https://www.a.test/x",
+    "https://a.test:8443/x",
+    "https://a.test.example/x",
+    "https://a.test//b.test/x",
+    "https://a.test//",
+  )
+  expect short(url) == url
+}

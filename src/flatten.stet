@@ -95,6 +95,13 @@ proof fn pages_stay_distinct(outcomes: [Outcome]) {
   }
 }
 
+// Returns `from` and `to`, each as a path on the site if that means the same in a rules file.
+pub fn Redirect.short_texts(self, home: Page) -> (Text, Text) {
+  // A target's path is read as being on its rule's origin, which may not be the site's.
+  to = if @from[0] == home[0] { @to.short_text(home) } else { @to.text() }
+  (Address { page: @from }.short_text(home), to)
+}
+
 // The rows are a header, and then each redirect in order, and nothing else.
 pub spec fn are_rows_of(rows: [List<Text>], all: [Redirect]) -> Bool {
   rows.size == 1 + all.size and rows[0] == ["from", "to"] and every at, redirect in all {

@@ -2,6 +2,7 @@
 import ./address { Address, Page }
 import ./chains { Outcome }
 import ./findings { Site }
+import ./flatten { Redirect }
 import ./inputs { Input }
 import ./rules { Rule, Rules }
 import ./survey { Finding, are_the_findings, are_the_outcomes }
@@ -197,28 +198,15 @@ fn Writer.circular_warnings(self, output: Output) -> List<Text> {
     .flat_map(rule => ["circular: some addresses may still take several hops", @rule(rule)])
 }
 
-// Leaves off the site's origin, unless what's left would look like a host.
-fn Writer.address(self, shown: Address) -> Text {
-  full = shown.text()
-  if full.strip_prefix("{@home[0]}/") is some(path) and not path.starts_with("/") {
-    "/{path}"
-  } else {
-    full
-  }
-}
-
 fn Writer.page(self, page: Page) -> Text {
   claim names(result, "", @home, page, "")
 
-  @address(Address { page })
+  Address { page }.short_text(@home)
 }
 
 fn Writer.rule(self, rule: Rule) -> Text {
   claim result.starts_with("  line {rule.line}: ")
 
-  (from, to) = (rule.written_from(), rule.written_to())
-
-  // A target's path is read as being on its rule's origin, which may not be the site's.
-  target = if from[0] == @home[0] { @address(to) } else { to.text() }
-  "  line {rule.line}: {@page(from)} -> {target}"
+  (from, to) = Redirect { from: rule.written_from(), to: rule.written_to() }.short_texts(@home)
+  "  line {rule.line}: {from} -> {to}"
 }
