@@ -116,6 +116,14 @@ pub fn Address.text(self) -> Text {
   }.joined()
 }
 
+pub spec fn shortened(url: [u8], site: [u8]) -> [u8] {
+  if url.starts_with(site + "/") and not url.starts_with(site + "//") {
+    url[site.size..]
+  } else {
+    url
+  }
+}
+
 // Leaves off the site's origin, unless what's left would look like a host.
 pub fn Address.short_text(self, home: Page) -> Text {
   full = @text()

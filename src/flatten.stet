@@ -1,6 +1,6 @@
 // Lists the old addresses, and makes a single-hop redirect for each.
 import csv
-import ./address { Address, Page, page_text, url_of }
+import ./address { Address, Page, page_text, shortened, url_of }
 import ./browser { Hops, is_endless }
 import ./chains { Outcome, is_fate, is_shortcut }
 import ./rules { Rules, rule_for }
@@ -102,26 +102,40 @@ pub fn Redirect.short_texts(self, home: Page) -> (Text, Text) {
   (Address { page: @from }.short_text(home), to)
 }
 
-// The rows are a header, and then each redirect in order, and nothing else.
-pub spec fn are_rows_of(rows: [List<Text>], all: [Redirect]) -> Bool {
-  rows.size == 1 + all.size and rows[0] == ["from", "to"] and every at, redirect in all {
-    rows[1 + at] == [redirect.from.join("/"), url_of(redirect.to)]
-  }
+pub spec fn is_row_of(row: [Text], redirect: Redirect, paths_on: Page?) -> Bool {
+  opaque
+  (from, to) = (redirect.from.join("/"), url_of(redirect.to))
+  site = paths_on?.first() else return row == [from, to]
+  row
+    == [shortened(from, site), if redirect.from.first() == site { shortened(to, site) } else { to }]
 }
 
-// The result can be read back as rules.
-pub fn as_csv(all: [Redirect]) -> Text {
+// The rows are a header, and then each redirect in order, and nothing else.
+pub spec fn are_rows_of(rows: [List<Text>], all: [Redirect], paths_on: Page?) -> Bool {
+  rows.size == 1 + all.size
+    and rows[0] == ["from", "to"]
+    and every at, redirect in all { is_row_of(rows[1 + at], redirect, paths_on) }
+}
+
+fn Redirect.row(self, paths_on: Page?) -> [Text; 2] {
+  home = paths_on else return [page_text(@from), @to.text()]
+  (from, to) = @short_texts(home)
+  [from, to]
+}
+
+// The result can be read back as rules. `paths_on` is the site whose addresses are shortened.
+pub fn as_csv(all: [Redirect], paths_on: Page?) -> Text {
   // **A CSV reader finds exactly these redirects,** whatever commas and quotes they have.
-  claim are_rows_of(csv.rows(result, ','), all)
+  claim are_rows_of(csv.rows(result, ','), all, paths_on)
 
   var writer = csv.Writer.for_programs(',', line_ending: :lf)
   writer.write_row(["from", "to"])
   spec var rows: List<List<Text>> = [["from", "to"]]
   proof csv.written_table_grows(writer.pending_text(), "", rows, 0, writer)
   for at, redirect in all {
-    invariant has_written(writer, rows) and are_rows_of(rows, all[..at])
+    invariant has_written(writer, rows) and are_rows_of(rows, all[..at], paths_on)
 
-    row = [page_text(redirect.from), redirect.to.text()]
+    row = redirect.row(paths_on)
     spec before = writer.pending_text()
     writer.write_row(row)
     spec rows = rows + [row]

@@ -1,4 +1,4 @@
-// flatten-redirects --site URL [--old FILE]... [--whole] RULES LIVE
+// flatten-redirects --site URL [--old FILE]... [--whole] [--paths] RULES LIVE
 //
 // Prints a single-hop redirect for every listed old address, or a whole map that can replace the
 // rules, and a report on standard error.
@@ -22,10 +22,16 @@ data Options {
   site: Text,           // the site that paths belong to, such as https://example.com
   old: List<cli.File>,  // more old addresses to flatten, one on each line
   is_whole: Bool,       // print a map that can replace the rules, with prefix rows too
+  as_paths: Bool,       // print addresses on --site as paths, wherever that means the same
 }
 
 Options is cli.Cli {
-  rules as "RULES", live as "LIVE", site as "--site URL", old as "--old FILE", is_whole as "--whole"
+  rules as "RULES",
+  live as "LIVE",
+  site as "--site URL",
+  old as "--old FILE",
+  is_whole as "--whole",
+  as_paths as "--paths"
 }
 
 type BadInput { messages: List<Text> }
@@ -71,10 +77,10 @@ fn output_for(options: Options, input: ProofOnly<Input>, rules: Rules, flat: Fla
   if whole.build(rules, flat.outcomes) is some(map) { :whole(map) } else { :withheld }
 }
 
-fn csv_for(output: Output, flat: Flattened) -> Text {
+fn csv_for(output: Output, flat: Flattened, paths_on: Page?) -> Text {
   match output {
-    :listed => flatten.as_csv(flat.redirects)
-    :whole(map) => flatten.as_csv(map.redirects())
+    :listed => flatten.as_csv(flat.redirects, paths_on)
+    :whole(map) => flatten.as_csv(map.redirects(), paths_on)
     :withheld => ""
   }
 }
@@ -86,11 +92,12 @@ fn run(options: Options) -> u8 {
   claim if succeeds and result != 3 {
     any read_input(_) returned input {
       rules = Rules.of(input.written)
+      paths_on = if options.as_paths { some(input.home) } else { none }
       (any output_for(_, _, _, _) returned output {
         is_the_output(options, input, rules, output) and match output {
-          :listed =>
-            io.printed() == flatten.as_csv(flatten.flatten(rules, input.others).redirects).bytes
-          :whole(map) => io.printed() == flatten.as_csv(map.redirects()).bytes
+          :listed => io.printed()
+            == flatten.as_csv(flatten.flatten(rules, input.others).redirects, paths_on).bytes
+          :whole(map) => io.printed() == flatten.as_csv(map.redirects(), paths_on).bytes
           :withheld => io.printed() == ""
         }
       })
@@ -116,7 +123,8 @@ fn run(options: Options) -> u8 {
   rules = Rules.of(input.written)
   flat = flatten.flatten(rules, input.others)
   output = output_for(options, proof_only(input), rules, flat)
-  io.write_stdout(csv_for(output, flat)) catch e {
+  paths_on = if options.as_paths { some(input.home) } else { none }
+  io.write_stdout(csv_for(output, flat, paths_on)) catch e {
     return io.report(3, "flatten-redirects: the output is incomplete: {e}")
   }
 
