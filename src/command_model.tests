@@ -4,7 +4,7 @@ import ./whole_model
 
 pub data Printed { stdout: Text, stderr: Text, exit_code: Int }
 
-pub fn printed_for(input: Input, is_whole: Bool = false) -> Printed {
+pub fn printed_for(input: Input, is_whole: Bool = false, as_paths: Bool = false) -> Printed {
   redirects = input.redirects
   named: List<Text> = redirects.map(redirect => redirect.source().trim_suffix("*"))
   listed = Set.of(named + input.others.map(spot => spot.url())).keys()
@@ -14,7 +14,7 @@ pub fn printed_for(input: Input, is_whole: Bool = false) -> Printed {
   for url in listed {
     landing = browse(redirects, url) else continue
     if landing.hops > 0 {
-      stdout.add(model.csv_row(url, landing.address))
+      stdout.add(printed_row(url, landing.address, as_paths))
       moved += 1
     }
 
@@ -43,7 +43,7 @@ pub fn printed_for(input: Input, is_whole: Bool = false) -> Printed {
 
   if is_whole and loops.is_empty() {
     rows = whole_model.rows_for(input)
-    stdout = "from,to\n" + rows.map(((from, to)) => model.csv_row(from, to)).join("")
+    stdout = "from,to\n" + rows.map(((from, to)) => printed_row(from, to, as_paths)).join("")
     starred = rows.count(((from, _)) => from.has('*'))
     stderr.add("whole map: {(rows.size - starred).with_noun("exact row")}")
     stderr.add(", {starred.with_noun("prefix row")}\n")
@@ -58,6 +58,15 @@ pub fn printed_for(input: Input, is_whole: Bool = false) -> Printed {
 }
 
 fn short(url: Str) -> Text { url.replace("https://a.test/", "/") }
+
+// On a row that's from elsewhere, a path wouldn't lead to our site.
+fn printed_row(from: Str, to: Str, as_paths: Bool) -> Text {
+  if as_paths and from.starts_with("https://a.test/") {
+    model.csv_row(short(from), short(to))
+  } else {
+    model.csv_row(from, to)
+  }
+}
 
 // The first rule is on the line after the header.
 fn rule_line(redirects: [Redirect], at: Int) -> Text {

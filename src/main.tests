@@ -638,6 +638,38 @@ test "--paths keeps an address whole if its path would look like a host" with sc
   })
 }
 
+const odd_addresses: List<Text> = [
+  "https://a.test/",
+  "https://a.test//",
+  "https://a.test///",
+  "https://a.test//b.test/",
+  "https://a.test/http://b.test/",
+  "https://a.test/%2F,;/",
+  "http://a.test/",
+  "https://a.test.example/",
+]
+
+test "read back as rules, the rows mean the same with and without --paths" with scenarios {
+  home = address.read_full("https://a.test").page
+  flags = each("", "--whole ")
+  with_tool(() => {
+    for from in odd_addresses {
+      for to in odd_addresses {
+        rules = "\"{from}\",\"{to}new?//\"\"#\"\n\"{from}old/*\",\"{to}*\"\n"
+        listed = "{from}old//b.test"
+        full = flattened(rules, listed, "", flags)
+        paths = flattened(rules, listed, "", "--paths {flags}")
+        meant = inputs.read_rules(full.stdout, home)
+        expect inputs.read_rules(paths.stdout, home) == meant
+        expect paths.stderr == full.stderr and paths.exit_code == full.exit_code
+
+        // A whole map only has a third row if the prefix leads to the exact rule.
+        expect meant.size == if flags == "" or from.starts_with(to) { 3 } else { 2 }
+      }
+    }
+  })
+}
+
 test "--help describes --paths" with scenarios {
   with_tool(() => {
     expect run_command("--help").stdout.contains("--paths     print addresses on --site as paths")
@@ -708,6 +740,20 @@ test "all that --whole prints, and the exit code, are the model's" (generated: m
   expected = command_model.printed_for(input, is_whole: true)
   with_tool(() => {
     result = run_on(input, 20, flags: "--whole ")
+    expect result.stdout == expected.stdout
+    expect result.stderr == expected.stderr
+    expect result.exit_code == expected.exit_code
+  })
+}
+
+test "all that --paths prints, and the exit code, are the model's" (
+  generated: model.Input,
+  is_whole: Bool,
+) with scenarios {
+  input = each(generated, whole_model.without_loops(generated))
+  expected = command_model.printed_for(input, is_whole, as_paths: true)
+  with_tool(() => {
+    result = run_on(input, 20, flags: if is_whole { "--paths --whole " } else { "--paths " })
     expect result.stdout == expected.stdout
     expect result.stderr == expected.stderr
     expect result.exit_code == expected.exit_code

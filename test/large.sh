@@ -25,6 +25,11 @@ flatten 0
   echo '@/v1/,@/v2/'
 } | sed 's|@|https://a.test|g' | cmp - redirects
 
+echo "The same with --paths"
+"$PROGRAM" --site https://a.test --paths rules live > paths 2> paths_report
+sed 's|https://a.test||g' redirects | cmp - paths
+cmp report paths_report
+
 echo "One long chain"
 rows '"/" $1 ",/" ($1 + 1)' > rules
 echo /20000 > live

@@ -34,6 +34,11 @@ origins="http://a.test http://www.a.test https://a.test https://www.a.test"
   printf '%s/*,https://a.test/*\n' http://a.test http://www.a.test https://www.a.test
 } | cmp - map
 
+echo "The same with --paths"
+timeout 60 "$PROGRAM" --site https://a.test --whole --paths rules live > paths 2> paths_report
+sed 's|^https://a.test/|/|' map | cmp - paths
+cmp report paths_report
+
 # Each of these has 100 million ways for one rule to meet another, and few of them give a row.
 echo "One long chain of prefixes, with 10,000 exact rules under the first"
 {
