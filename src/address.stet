@@ -126,6 +126,8 @@ pub spec fn shortened(url: [u8], site: [u8]) -> [u8] {
 
 // Leaves off the site's origin, unless what's left would look like a host.
 pub fn Address.short_text(self, home: Page) -> Text {
+  claim home.first() is some(site) and result == shortened(url_of(self), site)
+
   full = @text()
   if full.strip_prefix("{home[0]}/") is some(path) and not path.starts_with("/") {
     "/{path}"

@@ -106,8 +106,20 @@ pub spec fn is_row_of(row: [Text], redirect: Redirect, paths_on: Page?) -> Bool 
   opaque
   (from, to) = (redirect.from.join("/"), url_of(redirect.to))
   site = paths_on?.first() else return row == [from, to]
-  row
-    == [shortened(from, site), if redirect.from.first() == site { shortened(to, site) } else { to }]
+  target = if redirect.from.first() == site { shortened(to, site) } else { to }
+  row == [shortened(from, site), target]
+}
+
+// A browser that's at `origin` takes the field for this URL. After //, it would look for a host.
+pub spec fn is_read_as(field: [u8], origin: [u8], url: [u8]) -> Bool {
+  field == url or (field.starts_with("/") and not field.starts_with("//") and origin + field == url)
+}
+
+// **A path never stands for another address,** when `from` is read on the site, and `to` at `from`.
+pub proof fn paths_mean_the_same(row: [Text], redirect: Redirect, home: Page) {
+  require home.size > 0, redirect.from.size > 0, is_row_of(row, redirect, home)
+  claim row.size == 2 and is_read_as(row[0], home[0], redirect.from.join("/"))
+  claim is_read_as(row[1], redirect.from[0], url_of(redirect.to))
 }
 
 // The rows are a header, and then each redirect in order, and nothing else.
@@ -118,6 +130,8 @@ pub spec fn are_rows_of(rows: [List<Text>], all: [Redirect], paths_on: Page?) ->
 }
 
 fn Redirect.row(self, paths_on: Page?) -> [Text; 2] {
+  claim is_row_of(result, self, paths_on)
+
   home = paths_on else return [page_text(@from), @to.text()]
   (from, to) = @short_texts(home)
   [from, to]

@@ -60,20 +60,20 @@ fn read_input(options: Options) -> Input {
   Input { home, written, live, others }
 }
 
-spec fn is_the_output(options: Options, input: Input, rules: Rules, output: Output) -> Bool {
+spec fn is_the_output(is_whole: Bool, input: Input, rules: Rules, output: Output) -> Bool {
   opaque
   match output {
-    :listed => not options.is_whole
-    :whole(map) => options.is_whole and whole.is_the_map(rules, input.others, map)
-    :withheld => options.is_whole and any page: Page { is_endless(rules, page) }
+    :listed => not is_whole
+    :whole(map) => is_whole and whole.is_the_map(rules, input.others, map)
+    :withheld => is_whole and any page: Page { is_endless(rules, page) }
   }
 }
 
-fn output_for(options: Options, input: ProofOnly<Input>, rules: Rules, flat: Flattened) -> Output {
+fn output_for(is_whole: Bool, input: ProofOnly<Input>, rules: Rules, flat: Flattened) -> Output {
   proved require survey.are_the_outcomes(input, rules, flat.outcomes)
-  claim is_the_output(options, input, rules, result)
+  claim is_the_output(is_whole, input, rules, result)
 
-  if not options.is_whole { return :listed }
+  if not is_whole { return :listed }
   if whole.build(rules, flat.outcomes) is some(map) { :whole(map) } else { :withheld }
 }
 
@@ -94,7 +94,7 @@ fn run(options: Options) -> u8 {
       rules = Rules.of(input.written)
       paths_on = if options.as_paths { some(input.home) } else { none }
       (any output_for(_, _, _, _) returned output {
-        is_the_output(options, input, rules, output) and match output {
+        is_the_output(options.is_whole, input, rules, output) and match output {
           :listed => io.printed()
             == flatten.as_csv(flatten.flatten(rules, input.others).redirects, paths_on).bytes
           :whole(map) => io.printed() == flatten.as_csv(map.redirects(), paths_on).bytes
@@ -104,6 +104,21 @@ fn run(options: Options) -> u8 {
         and any Report.new(_, _, _, _) returned found {
           is_the_report(input, rules, found) and Stderr.write(found.text() + "\n") returned :done
         }
+    }
+  }
+
+  // **--paths has no say in the rows, their order or the report,** but only in how a row is
+  // spelled.
+  claim if succeeds and result != 3 {
+    any read_input(_) returned input {
+      rules = Rules.of(input.written)
+      flat = flatten.flatten(rules, input.others)
+      output = output_for(options.is_whole, proof_only(input), rules, flat)
+      paths_on = if options.as_paths { some(input.home) } else { none }
+      io.printed() == csv_for(output, flat, paths_on).bytes
+        and Stderr.write(
+          Report.new(input, rules, flat.outcomes, output).text() + "\n"
+        ) returned :done
     }
   }
 
@@ -122,7 +137,7 @@ fn run(options: Options) -> u8 {
   input = read_input(options)
   rules = Rules.of(input.written)
   flat = flatten.flatten(rules, input.others)
-  output = output_for(options, proof_only(input), rules, flat)
+  output = output_for(options.is_whole, proof_only(input), rules, flat)
   paths_on = if options.as_paths { some(input.home) } else { none }
   io.write_stdout(csv_for(output, flat, paths_on)) catch e {
     return io.report(3, "flatten-redirects: the output is incomplete: {e}")
