@@ -126,6 +126,22 @@ to its end. So does a listed address: an exact `from`, a prefix's own address, o
 about 350 MB for one that's 2,000 folders deep. One chain of 20,000 cuts fits on the stack, but one
 of 60,000 doesn't.
 
+## Paths in place of URLs
+With `--paths`, an address that has the scheme, host and port of `--site` is printed as a path, with
+its query and fragment. It works with `--old` and `--whole`. The rows, their order, the report and
+the exit code stay the same, so a whole map is still ordered by its full URLs.
+
+    from,to
+    /old,/new?a=1#top
+    /shop,https://shop.example.com/
+    /blog/*,/news/*
+    http://example.com/*,https://example.com/*
+
+An address on `--site` stays a full URL in the two cases where its path would mean another address:
+- It's the `to` of a row whose `from` isn't on `--site`, as in the last row above. A path there
+  stays on the scheme, host and port of `from`, so `http://example.com/*,/*` would be a loop.
+- Its path starts with `//`, as in `https://example.com//x`. By itself, `//x` names the host `x`.
+
 ## What's proved
 The proofs start from the rules and pages as they've been read, whatever those are, and end at the
 text that's printed and the exit code. src/browser.stet says what they take a browser to do.
@@ -137,7 +153,8 @@ text that's printed and the exit code. src/browser.stet says what they take a br
   rules for one address, the first applies.
 - An address caught in a loop is never given a destination. Every other listed address that a rule
   matches gets one redirect, and nothing else gets any.
-- A CSV reader finds a header and exactly those redirects in what's printed, each as a whole URL.
+- A CSV reader finds a header and exactly those redirects in what's printed, each as a whole URL
+  unless you gave `--paths`.
 
 **The whole map,** for every address, listed or not
 - Under the map alone, every visitor ends at exactly the address, query and fragment that the rules
@@ -147,6 +164,14 @@ text that's printed and the exit code. src/browser.stet says what they take a br
 - If any address is caught in a loop, nothing is printed. This assumes that no rule names a page `*`
   itself, as below. If none is caught, the map is printed.
 - A CSV reader finds a header and exactly the map's rows in what's printed, with a `*` for a prefix.
+
+**With `--paths`**
+- The rows and their order, the report and the exit code are the same as without it, unless the
+  output can't be written.
+- An address is printed as a path exactly when its URL starts with the site's and a single `/`, and
+  for a `to`, its `from` is on `--site` too. Any other is printed whole.
+- Each path gives back the whole URL, if a `from` is put on `--site`, and a `to` on the scheme, host
+  and port of its `from`. That this command reads them back so is only tested.
 
 **The report** covers the listed addresses, and a stand-in such as `/blog/*` for each prefix. A
 stand-in whose end keeps the `*` ends in that folder, and not at a page. Nothing is proved of other
@@ -190,8 +215,8 @@ what was written, or the address is refused.
   that no row is needless, the order of the rows, reading them back as rules, and that making the
   map always finishes.
 
-All that the command prints, with and without `--whole`, is compared with a plain model's, on
-generated maps with several schemes, hosts and ports, relative targets and escapes. So is the report
-of every small map from a set of pieces that meet in one folder. It's also run on maps of up to
-40,000 rules, on 10,000 prefix rules with 100,000 live pages, with rules 500 folders deep, and on
-whole maps of 20,000 rules in several shapes, which take a few seconds.
+All that the command prints, with and without `--whole` and `--paths`, is compared with a plain
+model's, on generated maps with several schemes, hosts and ports, relative targets and escapes. So
+is the report of every small map from a set of pieces that meet in one folder. It's also run on maps
+of up to 40,000 rules, on 10,000 prefix rules with 100,000 live pages, with rules 500 folders deep,
+and on whole maps of 20,000 rules in several shapes, which take a few seconds.
