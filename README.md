@@ -129,7 +129,7 @@ of 60,000 doesn't.
 ## Paths in place of URLs
 With `--paths`, an address that has the scheme, host and port of `--site` is printed as a path, with
 its query and fragment. It works with `--old` and `--whole`. The rows, their order, the report and
-the exit code stay the same, so a whole map is still ordered by its full URLs.
+the exit code stay the same, so a whole map is still ordered by its full URLs. Rows look like these:
 
     from,to
     /old,/new?a=1#top
