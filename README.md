@@ -144,7 +144,12 @@ An address on `--site` stays a full URL in the two cases where its path would me
 
 ## What's proved
 The proofs start from the rules and pages as they've been read, whatever those are, and end at the
-text that's printed and the exit code. src/browser.stet says what they take a browser to do.
+text that's printed and the exit code. So they don't show that a rule was read as you meant it, and
+they take each address in its normal spelling, such as `/b%5B1%5D` for `/b[1]`. They don't rule out
+a crash, or running out of memory. src/browser.stet says what they take a browser to do.
+
+A *listed* address is an exact rule's `from`, a prefix's own address, such as `/blog/` for
+`/blog/*`, or one in `--old`.
 
 **The redirects,** without `--whole`
 - A flattened redirect ends at exactly the address that its chain reached, whatever query and
@@ -160,53 +165,55 @@ text that's printed and the exit code. src/browser.stet says what they take a br
 - Under the map alone, every visitor ends at exactly the address, query and fragment that the rules
   took them to, in no more hops. It redirects just the addresses that the rules do.
 - A listed address takes at most one hop. If no circular rule was found, so does every other.
-  Finding them is only tested.
-- If any address is caught in a loop, nothing is printed. This assumes that no rule names a page `*`
-  itself, as below. If none is caught, the map is printed.
+  Finding the circular rules, and warning you of them, is only tested.
+- If any address is caught in a loop, no map is printed. If none is, the map is printed.
 - A CSV reader finds a header and exactly the map's rows in what's printed, with a `*` for a prefix.
 
 **With `--paths`**
 - The rows and their order, the report and the exit code are the same as without it, unless the
   output can't be written.
-- An address is printed as a path exactly when its URL starts with the site's and a single `/`, and
-  for a `to`, its `from` is on `--site` too. Any other is printed whole.
-- Each path gives back the whole URL, if a `from` is put on `--site`, and a `to` on the scheme, host
-  and port of its `from`. That this command reads them back so is only tested.
+- Every address on `--site` is printed as a path, except in
+  [the two cases above](#paths-in-place-of-urls). Every other address is printed as a full URL.
+- Each path stands for the URL that it replaces, when a `from` is read on `--site`, and a `to` on
+  the scheme, host and port of its `from`. That this command reads them back so is only tested.
 
-**The report** covers the listed addresses, and a stand-in such as `/blog/*` for each prefix. A
-stand-in whose end keeps the `*` ends in that folder, and not at a page. Nothing is proved of other
-addresses under a prefix, so list those that matter in `--old`.
+**The report** covers the listed addresses, and one *stand-in*, such as `/blog/*`, for the unlisted
+addresses under each prefix. A stand-in ends either at one page, or in a folder such as `/news/*`.
+Those addresses aren't checked one by one, so list any that matter in `--old`.
 - An address is reported as caught in a loop exactly when its chain never ends, including one that
   grows without repeating.
 - A loop names the lines of exactly the rules that go around forever, and not those that lead into
   it. It's said to make an address longer if every lap does, and otherwise the addresses repeat.
 - A page is missing if it isn't live and its host is the site's: that of `--site`, or one with a
   live page or a rule. A query doesn't count: `/p?id=9` is live if `/p?id=3` is.
-- A missing page is reported as a dead end exactly when a stand-in ends there, or an address that an
-  exact rule or `--old` lists. If only prefixes' own addresses do, it gets "no index" exactly when
-  its folder is in use. Either entry has exactly the addresses that end there.
+- A missing page is reported as a dead end exactly when an exact rule's `from`, an address in
+  `--old` or a stand-in ends there. If only prefixes' own addresses do, it gets "no index" exactly
+  when its folder is in use. Either entry has exactly the addresses that end there.
 - A prefix is reported under a folder's dead end exactly when its stand-in ends in that folder, the
   folder isn't in use, and its host is the site's.
 - A map never passes if a listed address ends at a missing page in a folder that isn't in use.
-  This assumes that no rule names a page `*` itself, and that none can is only tested.
 - A rule that applies is reported as losing the query exactly when its target has its own. Every
-  other one passes on every visitor's query. The conflicts and hidden pages that are reported are
-  exactly those that there are.
+  other one passes on every visitor's query.
+- A rule is reported as a conflict exactly when the first rule with its `from` has another target.
+  A live page is reported as hidden exactly when a rule redirects it.
 - Each of these is printed, with its pages and its rules' line numbers.
 
 **The command**
 - The exit code is 3 exactly when writing the redirects or the report fails. Otherwise, once the
-  input is read, it's 1 if there's such a loop or dead end, and 0 if there's none. If the input is
-  refused, it's 2, and no redirect is printed.
+  input is read, it's 1 if there's such a loop or dead end, and 0 if there's none. If a file or
+  `--site` is refused, it's 2, and no redirect is printed.
 - Flattening the listed addresses and reporting always finish, though there's no limit on hops. That
-  doesn't say how soon, or rule out a crash. Prefix rules can be made to double a chain's length
-  with each rule, and about 25 of those could use up the memory.
+  doesn't say how soon. Prefix rules can be made to double a chain's length with each rule, and
+  about 25 of those could use up the memory.
 
 **Checked on every call:** the parts that urllib.parse splits an address into join up to exactly
 what was written, or the address is refused.
 
 **Only tested:**
-- Reading the command line and the files, and which line each rule is on.
+- Reading the command line and the files: that good input is accepted and mistakes are refused,
+  which rules are prefixes and keep the rest, and which line each rule is on.
+- That no rule can name a page called `*`. Two proofs assume it: that a loop leaves no whole map,
+  and that a missing page in an unused folder fails the map.
 - Resolving and normalizing addresses. That includes losing no character there, and leaving no `?`
   or `#` in a path, which a printed URL needs to be read back.
 - In the report, the text of a rule after its line number, the order, the totals and the notes below
