@@ -64,3 +64,59 @@ Each was tried. They look deliberate, but could hurt a user.
 - A million live pages (21 s), a 20 MB address, 50,000 mistakes in one file, and `--whole` on 20,000
   rules under four rules for whole hosts (under 2 s). A contrived map of that size took 28 s:
   `/to/*,/new/*`, and 10,000 each of `/cN/*,/to/*?utm=old` and `/to/N,/new/N?utm=old`.
+
+## 2027-01-06, a second review, at 6c57a9b
+This looked where the first didn't. It found one small bug, and no wrong redirect. The code hasn't
+changed, so the first review's two bugs are still open. Every run has `--site https://a.test`.
+
+### Bug
+**3. A byte that isn't UTF-8 is reported without its line, and hides the file's other mistakes.**
+A spreadsheet that saves as Windows-1252 writes `é` this way:
+
+    printf 'from,to\n/a\t,/b\n/caf\351,/b\n' > rules
+    echo /b > live
+    tmp/main --site https://a.test rules live
+
+- Right: the tab is listed at `rules:2`, and the byte at `rules:3`. NOTES.md says "The files are
+  UTF-8", and "Every mistake in the first file that has any is listed with its line".
+- Seen: only `flatten-redirects: rules: it isn't UTF-8 text`, with the right exit code, 2. The lists
+  of pages do the same, so one such byte among 60,000 old addresses is left for the user to find.
+
+### Gaps for the owner to decide
+Each was tried. They look deliberate, but could hurt a user.
+- **An invisible character at the end of a `from` passes.** `/old ,/new` is refused for its space.
+  With a no-break space there, as pasted from a web page, the row is for `/old%C2%A0`, so `/old` has
+  no redirect. There's no warning, and the exit code is 0. A zero-width space does the same.
+- **A doubled first slash makes a host of a folder.** `//old/about,https://a.test/about` gives a row
+  for `https://old/about`, with no warning and exit code 0. `//blog/x` in `--old`, as an access log
+  would have it, is only counted as ending on another site.
+- **A list with a second column passes.** With `/blog/*,/news/`, the `--old` lines `/blog/x,2020`
+  and `/blog/y 200` are each taken as one address. `/blog/x` and `/blog/y` get no row.
+- **A map that passes can fail once it's flattened.** `/images/*,/assets/*`, with only
+  `/assets/logo.png` live, gets "no index" and exit code 0. Its output, with the prefix rule kept
+  beside it as README.md advises, gets a dead end and exit code 1, since `/images/` is now exact.
+- **A `*` in a target's query is kept as a star.** `/tag/*,/search?q=*` sends `/tag/cats` to
+  `/search?q=*`, with just the usual "lost query". It's worth deciding along with bug 1.
+- **IP addresses are compared as text.** `http://[::1]/a,http://[0:0:0:0:0:0:0:1]/a` is a loop to a
+  browser, but gets its row and exit code 0. So does a rule to `https://999.1.1.1/`, which is no URL
+  to a browser. Both are counted as not checked.
+- **If the Python process is killed during a run,** the command nearly always panics, with exit code
+  101, which README.md's table lacks. It then prints no redirects, and it never printed wrong ones.
+
+### Tried, with nothing found
+- 44,000 accepted rules with random `from` and `to`, against Node's WHATWG `URL` as the browser:
+  escaped dots, `//host`, ports, queries, fragments, emoji, and url_parser.py's two placeholders.
+  All agreed, but for the spelling of escapes.
+- 12,000 small random maps with 12,326 loops, against a model written for this review: each loop is
+  listed once, with its rules in order, whether it grows, the addresses it catches, and the total.
+- README.md's release command in a fresh clone, and its example, which prints what README.md shows.
+- Running with an empty or misleading Python environment, among decoy Python modules, through a link
+  on the PATH, from oddly named folders, with standard input closed, and without main.foreign.
+- Pausing a run for 70 s, interrupting it, eight runs at once, one processor, and both outputs in
+  one full, non-blocking pipe.
+- Line numbers after blank lines and quoted line breaks, bare CRs, UTF-16, swapped files, a file
+  name that isn't UTF-8, and the joiners that Persian text and emoji use.
+- 20,000 separate loops, 40,000 conflicts, 100,000 hidden pages or rules to one dead end, and old
+  addresses 600 folders deep. With `--whole`, 10,000 hosts, 10,000 circular rules, and a chain or a
+  loop of 20,000 prefixes. Each took under 5 s. A contrived whole map took 24 s, or 1.5 s without
+  its queries: 5,000 each of `/cN/*,/shop/*?c=N` and `/cN/p/*,/sale`, and 20,000 `/shop/p/N,/sale`.
