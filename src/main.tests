@@ -695,6 +695,25 @@ test "nothing is flattened if an input has a mistake" with scenarios {
   })
 }
 
+test "a star in a target's query or fragment is refused" with scenarios {
+  message = `"to" has a * in its query or fragment, but the rest can only be kept in the path. `
+    + "For a star itself, write %2A"
+  with_tool(() => {
+    expect flattened("/docs/*,/app/#/docs/*\n/manual,/docs/intro\n", live: "/app/\n")
+      == refusal("rules:2: {message}")
+    expect flattened("/tag/*,/search?q=*\n") == refusal("rules:2: {message}")
+    expect whole_map("/everything/*,/all\n/all,/search?q=*&page=1\n", live: "/search\n")
+      == refusal("rules:3: {message}")
+  })
+}
+
+test "a star may be escaped in a target, or be in a listed query or fragment" with scenarios {
+  with_tool(() => {
+    result = flattened("/all,/search?q=%2A\n", "/all#*\n", "/search?q=*\n", "--paths ")
+    expect result.exit_code == 0 and result.stdout == "from,to\n/all,/search?q=%2A\n"
+  })
+}
+
 test "output that's lost is a failure" with scenarios {
   with_tool(() => {
     _ = flattened("/a,/b\n")
