@@ -2,7 +2,7 @@
 // rule would change where other chains end.
 import csv
 import ./address { Address, AddressError, Page }
-import ./rules { Pattern, Rule }
+import ./rules { Pattern, Rule, has_no_stray_star, has_stray_star }
 
 // All that the user gave the command.
 pub data Input {
@@ -19,6 +19,8 @@ type Problem { message: Text }
 
 // Reads a CSV file with the columns `from` and `to`.
 pub fn read_rules(text: Str, site: Page) -> List<Rule> {
+  claim if succeeds { has_no_stray_star(result) }
+
   var all = List<Rule>(), mistakes = List<Mistake>()
   {
     var rows = csv.named_reader(text, ',')
@@ -63,6 +65,8 @@ fn read_page(text: Str, site: Page) -> Page {
 }
 
 fn read_rule(from_text: Str, to_text: Str, line: Int, site: Page) -> Rule {
+  claim if succeeds { not has_stray_star(result.to.query, result.to.fragment) }
+
   source = address.read_on_site(from_text, site) catch e { fail problem("\"from\"", e) }
   if source.query is not none or source.fragment is not none {
     fail Problem { message: "\"from\" has a query or a fragment, but rules only match paths" }

@@ -180,3 +180,12 @@ pub fn redirected(visitor: Address, take target: Address) -> Address {
 }
 
 pub fn Rule.loses_query(self) -> Bool { @to.query is not none }
+
+// Only a path can keep the rest, so a * in either of these would reach the visitor as it is.
+pub spec fn has_stray_star(query: Text?, fragment: Text?) -> Bool {
+  (query is some(text) and text.has('*')) or (fragment is some(name) and name.has('*'))
+}
+
+pub spec fn has_no_stray_star(written: [Rule]) -> Bool {
+  every rule in written { not has_stray_star(rule.to.query, rule.to.fragment) }
+}
