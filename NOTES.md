@@ -32,6 +32,7 @@
 14. If any address is caught in a loop, no whole map is printed.
 15. `--paths` never adds, drops or moves a row, and each row still means the same as a rule.
 16. The report and the exit code are the same with and without `--paths`.
+17. No printed redirect has a `*` in its query or fragment.
 
 ## Other rules
 - A prefix is whole folders: `/blog/*` matches `/blog/` and all below it, but not `/blog`. A `*`

@@ -29,7 +29,8 @@ it. So it can be relative, and a path stays on the scheme and host of `from`: in
 
 `/blog/*` is a prefix rule. If `to` ends in `/*` too, the rest of the path is kept. A visitor's
 query and fragment are carried along, unless `to` has its own. An exact rule beats a prefix rule,
-and a longer prefix beats a shorter one.
+and a longer prefix beats a shorter one. The rest can only be kept in the path, so a `*` in the query
+or fragment of `to` is refused. For a star itself, write `%2A`.
 
 The single hops go to standard output, in the same format:
 
@@ -168,6 +169,10 @@ A *listed* address is an exact rule's `from`, a prefix's own address, such as `/
   Finding the circular rules, and warning you of them, is only tested.
 - If any address is caught in a loop, no map is printed. If none is, the map is printed.
 - A CSV reader finds a header and exactly the map's rows in what's printed, with a `*` for a prefix.
+
+**Stars**
+- No rule that's accepted has a `*` in its target's query or fragment. So no flattened redirect has
+  one there, and a whole map sends no address to one.
 
 **With `--paths`**
 - The rows and their order, the report and the exit code are the same as without it, unless the

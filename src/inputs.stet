@@ -73,6 +73,11 @@ fn read_rule(from_text: Str, to_text: Str, line: Int, site: Page) -> Rule {
   }
 
   target = address.read_relative(to_text, source.page) catch e { fail problem("\"to\"", e) }
+  if (target.query else "").has('*') or (target.fragment else "").has('*') {
+    reason = "the rest can only be kept in the path"
+    fail Problem { message: "\"to\" has a * in its query or fragment, but {reason}. {star_advice}" }
+  }
+
   from = pattern(source.page)
   to = pattern(target.page)
   if to.is_prefix and not from.is_prefix {
