@@ -676,6 +676,48 @@ test "--help describes --paths" with scenarios {
   })
 }
 
+test "a mistyped host is named, even if only a prefix ends there" with scenarios {
+  with_tool(() => {
+    result = flattened("/blog/,/news/\n/blog/*,https://a.tset/news/*\n", live: "/news/\n")
+    expect result.exit_code == 0 and short(result.stdout) == "from,to\n/blog/,/news/\n"
+    expect result.stderr == """
+      1 old address, 1 redirect (0 shortened), 0 loops, 0 dead ends
+      Not checked: a.tset (0 addresses, 1 prefix)
+      Addresses that weren't listed still need your prefix rules.
+
+      """
+  })
+}
+
+test "each other host has one line, in order, whatever its scheme and port" with scenarios {
+  with_tool(() => {
+    result = flattened(
+      "/store/*,/shop/*\n/shop/*,https://shop.test/*\n/cart/*,http://SHOP.test:8080/cart\n"
+        + "/help,https://b.test/help\n",
+      old_addresses: "/store/hat\n//blog/x\n",
+      live: "/\n",
+      flags: "--whole --paths ",
+    )
+    expect result.exit_code == 0
+    expect result.stdout == """
+      from,to
+      /help,https://b.test/help
+      /cart/*,http://shop.test:8080/cart
+      /shop/*,https://shop.test/*
+      /store/*,https://shop.test/*
+
+      """
+    expect result.stderr == """
+      6 old addresses, 5 redirects (2 shortened), 0 loops, 0 dead ends
+      Not checked: b.test (1 address, 0 prefixes)
+      Not checked: blog (1 address, 0 prefixes)
+      Not checked: shop.test (4 addresses, 3 prefixes)
+      whole map: 1 exact row, 3 prefix rows
+
+      """
+  })
+}
+
 fn refusal(message: Str) -> CommandResult {
   CommandResult { exit_code: 2, stderr: "flatten-redirects: {message}\n" }
 }
