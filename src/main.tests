@@ -139,7 +139,7 @@ test "a chain that ends at a missing page of the site is a dead end" with scenar
         reached from https://former.test/a
       dead end: /forgotten isn't live, and no rule redirects it
       8 old addresses, 7 redirects (1 shortened), 0 loops, 5 dead ends
-      Not checked: 1 address ends on another site.
+      Not checked: other.test (1 address, 0 prefixes)
 
       """
   })

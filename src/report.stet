@@ -1,11 +1,11 @@
 // Writes the findings for a person to read.
-import ./address { Address, Page }
+import ./address { Address, Page, host_of }
 import ./chains { Outcome }
 import ./findings { Site }
 import ./flatten { Redirect }
 import ./inputs { Input }
 import ./rules { Rule, Rules }
-import ./survey { Finding, are_the_findings, are_the_outcomes }
+import ./survey { Finding, are_the_findings, are_the_outcomes, ends_elsewhere }
 import ./whole { WholeMap }
 
 // What goes to standard output.
@@ -26,6 +26,19 @@ pub spec fn is_the_report(input: Input, rules: Rules, report: Report) -> Bool {
   are_the_findings(input, rules, report.findings)
     and report.entries.size == report.findings.size
     and every at, finding in report.findings { tells(report.entries[at], input.home, finding) }
+    and names_other_hosts(input, rules, report.closing)
+}
+
+// **No chain leaves the site without its host being named.**
+pub spec fn names_other_hosts(input: Input, rules: Rules, lines: [Text]) -> Bool {
+  opaque
+  every page: Page {
+    every end: Page {
+      if ends_elsewhere(input, rules, page, end) {
+        any line in lines { line.starts_with("Not checked: " + host_of(end) + " (") }
+      }
+    }
+  }
 }
 
 // The entry says what kind of finding this is, and names its pages and the lines of its rules.
@@ -115,6 +128,7 @@ pub fn Report.text(self) -> Text {
   // Each entry is in the text, whole, and they all come before anything else.
   claim every entry in @entries { result.contains(entry.join("\n")) }
   claim result.starts_with(@entries.map(entry => entry.join("\n")).join("\n"))
+  claim every line in @closing { result.contains(line) }
 
   paragraphs = @entries.map(entry => entry.join("\n")) + @closing
   paragraphs.join("\n")

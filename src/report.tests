@@ -78,3 +78,47 @@ test "the report is the model's for every map of up to four pieces" {
     expect report.is_broken == (expected.exit_code == 1)
   }
 }
+
+// The model has just one other host. These are in the order of their hosts' bytes.
+table Elsewhere | origin: Str          | host: Str {
+  ipv4          | "http://10.0.0.1:81" | "10.0.0.1"
+  ipv6          | "https://[::1]:8"    | "[::1]"
+  short         | "https://b"          | "b"
+  short_by_http | "http://B:8080"      | "b"
+  hyphen        | "http://b-c.test"    | "b-c.test"
+  dot           | "https://b.test"     | "b.test"
+}
+
+// How many listed addresses and stand-ins each way takes to the other host.
+table Way     | rule: Str              | addresses: Int | prefixes: Int {
+  exact       | "/#,@/x"               | 1              | 0
+  to_page     | "/#/*,@/x"             | 1              | 1
+  to_folder   | "/#/*,@/*"             | 1              | 1
+  index_stays | "/#/,/\n/#/*,@/*"      | 0              | 1
+  in_two_hops | "/a#/*,/#/*\n/#/*,@/*" | 2              | 2
+  overruled   | "/#/*,/\n/#/*,@/*"     | 0              | 0
+}
+
+test "each other host is named once, in order, with what ends there" (
+  exits: List<(Way, Elsewhere)>,
+) {
+  var rows = "from,to\n"
+  for at, (way, place) in exits {
+    rows.add(way.rule.replace("#", "{at}").replace("@", place.origin) + "\n")
+  }
+
+  var expected = List<Text>()
+  for host in Set.of(Elsewhere.all.map(place => "{place.host}")) {
+    ways = exits.filter(exit => exit.1.host == host).map(exit => exit.0)
+    addresses = ways.sum(way => way.addresses).with_noun("address", "addresses")
+    prefixes = ways.sum(way => way.prefixes).with_noun("prefix", "prefixes")
+    if ways.any(way => way != :overruled) {
+      expected.push("Not checked: {host} ({addresses}, {prefixes})")
+    }
+  }
+
+  input = Input { home, written: inputs.read_rules(rows, home), live: [home], others: [] }
+  rules = Rules.of(input.written)
+  report = Report.new(input, rules, flatten.flatten(rules, []).outcomes, :listed)
+  expect report.closing.filter(line => line.starts_with("Not checked")) == expected
+}

@@ -67,6 +67,13 @@ pub spec fn ends_in_unused_folder(input: Input, rules: Rules, stand_in: Page, en
     and not is_in_use(input.live, rules, folder_of(end))
 }
 
+// A listed address or a stand-in ends on a host that isn't the site's, at a page or in a folder.
+pub spec fn ends_elsewhere(input: Input, rules: Rules, page: Page, end: Page) -> Bool {
+  (is_listed(rules, input.others, page) or is_stand_in(rules, page))
+    and ends_at(rules, page, end)
+    and not is_own_host(input.home, input.live, rules, host_of(end))
+}
+
 pub spec fn is_true(input: Input, rules: Rules, finding: Finding) -> Bool {
   match finding {
     :loops(found, caught) => not caught.is_empty() and every page in caught {
