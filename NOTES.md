@@ -33,6 +33,7 @@
 15. `--paths` never adds, drops or moves a row, and each row still means the same as a rule.
 16. The report and the exit code are the same with and without `--paths`.
 17. No printed redirect has a `*` in its query or fragment.
+18. Every other site's host where a listed address or a stand-in ends is named in the report, once.
 
 ## Other rules
 - A prefix is whole folders: `/blog/*` matches `/blog/` and all below it, but not `/blog`. A `*`
@@ -57,7 +58,7 @@
 - A second `--site` is refused.
 - In the lists of pages, blank lines, queries and fragments are ignored.
 - The site's hosts are that of `--site`, and any with a live page or a rule. A chain that ends on
-  another host gets its redirect, and is counted as not checked.
+  another host gets its redirect.
 - A listed old address that no rule matches gets no redirect. It's a dead end unless it's live, or
   on another host.
 - Dead ends at folders are reported after those at pages, and "no index" before other warnings.

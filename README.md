@@ -78,6 +78,14 @@ any of them. If its folder is in use, it gets a warning, and otherwise only the 
     no index: /assets/img/ isn't live, but its folder is in use
       reached from /images/
 
+Nothing is known about a host that isn't that of `--site`, and has no live page or rule. Each one
+where a chain ends gets a line below the totals, in the order of their bytes, so look there for a
+mistyped host. It counts the listed addresses that end there, on any scheme or port, and the
+prefixes whose unlisted addresses do. It changes no row or exit code.
+
+    Not checked: b.test (1 address, 0 prefixes)
+    Not checked: exmaple.com (0 addresses, 1 prefix)
+
 | Exit code | Meaning |
 |-|-|
 | 0 | There are no loops or dead ends. There may be warnings, such as a lost query or no index. |
@@ -202,6 +210,7 @@ Those addresses aren't checked one by one, so list any that matter in `--old`.
 - A rule is reported as a conflict exactly when the first rule with its `from` has another target.
   A live page is reported as hidden exactly when a rule redirects it.
 - Each of these is printed, with its pages and its rules' line numbers.
+- Every other host where a listed address or a stand-in ends is named in a "Not checked" line.
 
 **The command**
 - The exit code is 3 exactly when writing the redirects or the report fails. Otherwise, once the
@@ -222,7 +231,8 @@ what was written, or the address is refused.
 - Resolving and normalizing addresses. That includes losing no character there, and leaving no `?`
   or `#` in a path, which a printed URL needs to be read back.
 - In the report, the text of a rule after its line number, the order, the totals and the notes below
-  them, and that each loop, missing page and folder is listed just once.
+  them, and that each loop, missing page and folder is listed just once. Also the counts in the "Not
+  checked" lines, that a host has just one, and that no host has one needlessly.
 - In a whole map, which rules are circular and their warnings, just where an address stops short,
   that no row is needless, the order of the rows, reading them back as rules, and that making the
   map always finishes.

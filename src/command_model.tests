@@ -36,7 +36,8 @@ pub fn printed_for(input: Input, is_whole: Bool = false, as_paths: Bool = false)
   stderr.add(listed.size.with_noun("old address", "old addresses"))
   stderr.add(", {moved.with_noun("redirect")} ({shortened} shortened)")
   stderr.add(", {loops.size.with_noun("loop")}, {dead_ends.size.with_noun("dead end")}\n")
-  strays = prefixes.count(url => browse(redirects, url) is some(end) and not is_ours(input, end.address))
+  strays =
+    prefixes.count(url => browse(redirects, url) is some(end) and not is_ours(input, end.address))
   if unchecked + strays > 0 {
     stderr.add("Not checked: b.test ({unchecked.with_noun("address", "addresses")}")
     stderr.add(", {strays.with_noun("prefix", "prefixes")})\n")

@@ -111,7 +111,8 @@ pub fn Report.new(input: Input, rules: Rules, listed: [Outcome], output: Output)
   claim result.is_broken == survey.is_broken(input, rules)
 
   site = Site.new(input.home, input.live, rules)
-  found = survey.find_all(input, rules, site, listed)
+  unlisted = findings.unlisted_outcomes(rules)
+  found = survey.find_all(input, rules, site, listed, unlisted)
   loops = found.count(finding => finding is :loops(_, _))
   dead_ends = found.count(finding => finding is :dead_end(_, _) | :dead_folder(_, _))
   proof survey.findings_show_breaks(input, rules, found)
@@ -120,7 +121,8 @@ pub fn Report.new(input: Input, rules: Rules, listed: [Outcome], output: Output)
   entries = found.map(finding => writer.entry(finding))
   closing = writer.circular_warnings(output)
     + [summary(listed, loops, dead_ends)]
-    + caveats(listed, rules, site, output)
+    + not_checked(proof_only(input), proof_only(rules), site, listed, unlisted)
+    + output_notes(rules, output)
   Report { findings: found, entries, closing, is_broken: loops + dead_ends > 0 }
 }
 
@@ -145,16 +147,42 @@ fn summary(listed: [Outcome], loops: Int, dead_ends: Int) -> Text {
   ].join(", ")
 }
 
-fn caveats(listed: [Outcome], rules: Rules, site: Site, output: Output) -> List<Text> {
-  var lines = List<Text>()
-  elsewhere =
-    listed.count(outcome => outcome.fate is :ends(target, _) and not site.owns(target.page))
-  if elsewhere > 0 {
-    lines.push(
-      "Not checked: {elsewhere.with_noun("address ends", "addresses end")} on another site."
-    )
+fn not_checked(
+  input: ProofOnly<Input>,
+  rules: ProofOnly<Rules>,
+  site: Site,
+  listed: [Outcome],
+  unlisted: [Outcome],
+) -> List<Text> {
+  proved require survey.is_the_site(input, rules, site), are_the_outcomes(input, rules, listed)
+  proved require survey.are_the_unlisted(rules, unlisted)
+  claim names_other_hosts(input, rules, result)
+
+  by_address = survey.other_hosts(input, rules, site, listed)
+  by_prefix = survey.other_hosts(input, rules, site, unlisted)
+  hosts = Set.of(by_address.keys() + by_prefix.keys()).keys().sorted()
+  prove every name, _ in by_address { hosts.has(name) }
+  prove every name, _ in by_prefix { hosts.has(name) }
+  prove every page: Page {
+    every end: Page {
+      if ends_elsewhere(input, rules, page, end) {
+        any host in hosts { host == host_of(end) }
+      }
+    }
   }
 
+  hosts.map(host => host_line(host, by_address.get(host) else 0, by_prefix.get(host) else 0))
+}
+
+fn host_line(host: Str, addresses: Int, prefixes: Int) -> Text {
+  claim result.starts_with("Not checked: " + host + " (")
+
+  counts = [addresses.with_noun("address", "addresses"), prefixes.with_noun("prefix", "prefixes")]
+  "Not checked: {host} ({counts.join(", ")})"
+}
+
+fn output_notes(rules: Rules, output: Output) -> List<Text> {
+  var lines = List<Text>()
   match output {
     :listed => if rules.by_pattern.any((pattern, _) => pattern.is_prefix) {
       lines.push("Addresses that weren't listed still need your prefix rules.")

@@ -177,6 +177,13 @@ pub spec fn are_the_outcomes(input: Input, rules: Rules, outcomes: [Outcome]) ->
   }
 }
 
+// `outcomes` has the fate of each stand-in.
+pub spec fn are_the_unlisted(rules: Rules, outcomes: [Outcome]) -> Bool {
+  (every outcome in outcomes { is_fate(rules, outcome.page, outcome.fate) }) and every page: Page {
+    outcomes.any(outcome => outcome.page == page) == is_stand_in(rules, page)
+  }
+}
+
 pub spec fn is_the_site(input: Input, rules: Rules, site: Site) -> Bool {
   every page: Page {
     site.live.has(page) == input.live.has(page)
@@ -190,12 +197,18 @@ spec fn are_the_folders(input: Input, rules: Rules, used: Folders) -> Bool {
   }
 }
 
-pub fn find_all(input: Input, rules: Rules, site: Site, listed: [Outcome]) -> List<Finding> {
+pub fn find_all(
+  input: Input,
+  rules: Rules,
+  site: Site,
+  listed: [Outcome],
+  unlisted: [Outcome],
+) -> List<Finding> {
   proved require is_the_site(input, rules, site), are_the_outcomes(input, rules, listed)
+  proved require are_the_unlisted(rules, unlisted)
   claim are_the_findings(input, rules, result)
 
   used = Folders.new(input.live, rules)
-  unlisted = findings.unlisted_outcomes(rules)
   outcomes = listed + findings.with_one_end(rules, unlisted)
   missing = missing_pages(input, rules, site, outcomes)
   loops(input, rules, outcomes)
@@ -302,11 +315,7 @@ fn dead_folders(
   unlisted: [Outcome],
 ) -> List<Finding> {
   proved require is_the_site(input, rules, site), are_the_folders(input, rules, used)
-  proved require every outcome in unlisted { is_fate(rules, outcome.page, outcome.fate) }
-  proved require every page: Page {
-    unlisted.any(outcome => outcome.page == page) == is_stand_in(rules, page)
-  }
-
+  proved require are_the_unlisted(rules, unlisted)
   claim has_every_dead_folder(input, rules, result)
   claim every finding in result { is_true(input, rules, finding) }
 
@@ -325,6 +334,48 @@ fn dead_folders(
       none
     }
   })
+}
+
+// Counts the chains that end on each host that isn't the site's.
+pub fn other_hosts(
+  input: ProofOnly<Input>,
+  rules: ProofOnly<Rules>,
+  site: Site,
+  outcomes: [Outcome],
+) -> Map<Text, Int> {
+  proved require is_the_site(input, rules, site)
+  proved require every outcome in outcomes { is_fate(rules, outcome.page, outcome.fate) }
+  claim every outcome in outcomes {
+    every end: Page {
+      if ends_at(rules, outcome.page, end)
+          and not is_own_host(input.home, input.live, rules, host_of(end)) {
+        any host, _ in result { host == host_of(end) }
+      }
+    }
+  }
+
+  prove every outcome in outcomes {
+    every end: Page {
+      ends_at(rules, outcome.page, end) == (outcome.fate is :ends(target, _) and target.page == end)
+    }
+  } by {
+    chains.fate_is_sure(rules, outcome.page, outcome.fate)
+  }
+
+  var counts = Map<Text, Int>()
+  for at, outcome in outcomes {
+    invariant every done in outcomes[..at] {
+      if done.fate is :ends(target, _) and not site.hosts.has(host_of(target.page)) {
+        any host, _ in counts { host == host_of(target.page) }
+      }
+    }
+
+    if outcome.fate is :ends(target, _) and not site.owns(target.page) {
+      counts.increment(address.host(target.page))
+    }
+  }
+
+  counts
 }
 
 // Each of these may be what the rule's author meant.
