@@ -756,6 +756,25 @@ test "a star may be escaped in a target, or be in a listed query or fragment" wi
   })
 }
 
+test "an invisible character at the end of an address is refused" with scenarios {
+  advice = "at its start or end, where it can't be seen"
+  with_tool(() => {
+    expect flattened("/old\u{a0},/new\n", live: "/new\n")
+      == refusal("rules:2: \"from\" has a character U+00A0 {advice}")
+    expect flattened("/blog/*,/news/\n", "/blog/x\n/blog/y\u{200b}\n", "/news/\n")
+      == refusal("old:2: the address has a character U+200B {advice}")
+  })
+}
+
+test "it may be escaped or inside an address, and a joiner may end one" with scenarios {
+  with_tool(() => {
+    rules = "/old%C2%A0,/search\n/a\u{a0}b,/search\n/c\u{200c},/search\n"
+    result = flattened(rules, "", "\u{feff}/search\n\u{a0}\n\u{200b}\n", "--paths ")
+    expect result.exit_code == 0
+    expect result.stdout == "from,to\n/old%C2%A0,/search\n/a%C2%A0b,/search\n/c%E2%80%8C,/search\n"
+  })
+}
+
 test "output that's lost is a failure" with scenarios {
   with_tool(() => {
     _ = flattened("/a,/b\n")
