@@ -1,3 +1,5 @@
+import ./model
+
 const site: Page = ["https://a.test", ""]
 
 fn rules_from(rows: Str) -> List<Rule> { read_rules("from,to\n{rows}", site) }
@@ -71,6 +73,72 @@ test "a list's mistakes are listed" {
       },
       Mistake { line: 3, message: "only a rule can have a *. For a star itself, write %2A" },
     ],
+  }
+}
+
+// Unicode's White_Space, and the three characters that have no width and join nothing.
+fn cannot_be_seen(char: Char) -> Bool {
+  Int(char) is 0x9..=0xD | 0x20 | 0x85 | 0xA0 | 0x1680 | 0x2000..=0x200B | 0x2028 | 0x2029
+    or Int(char) is 0x202F | 0x205F | 0x2060 | 0x3000 | 0xFEFF
+}
+
+fn chars_where(test: fn(Char) -> Bool) -> List<Char> {
+  List
+    .filled_by(0x10000, code => code)
+    .filter_map(code => Char.of(u32(code)))
+    .filter(char => test(char))
+}
+
+type Place = from | to | list
+
+// Returns what's said of an address that's written in this place.
+fn complaints(place: Place, written: Str) -> Text {
+  match place {
+    :from => mistake_in("\"{written}\",/b")
+    :to => mistake_in("/a/*,\"{written}\"")
+    :list => {
+      _ = read_pages("/a\n{written}", site) catch e {
+        return e.all.map(each => each.message).join("\n")
+      }
+
+      ""
+    }
+  }
+}
+
+test "no address starts or ends with a character that can't be seen" (
+  place: Place,
+  redirect: model.Redirect,
+) {
+  url = if place == :to { redirect.target() } else { redirect.source() }
+  for char in chars_where(cannot_be_seen) {
+    if place == :list and char == '\n' { continue }  // That just ends the line.
+    name = match char {
+      ' ' => "a space"
+      '\t' => "a tab"
+      '\n' | '\r' => "a line break"
+      else => "U+{Int(char).hex(4).upper_ascii()}"
+    }
+
+    expect complaints(place, "{char}{url}").contains(name)
+    expect complaints(place, "{url}{char}").contains(name)
+  }
+}
+
+fn expect_same_as_inside(char: Char) {
+  if cannot_be_seen(char) or char == '*' or char == '"' { return }
+  for place in Place.all {
+    expect complaints(place, "/x{char}") == complaints(place, "/x{char}x")
+  }
+}
+
+test "any other character may end an address, if it may be inside one" (char: Char) {
+  expect_same_as_inside(char)
+}
+
+test "that includes the joiners, and all that's around the spaces in Unicode" {
+  for char in chars_where(char => Int(char) is 0..=0xFF | 0x2000..=0x206F | 0xFE00..=0xFEFE) {
+    expect_same_as_inside(char)
   }
 }
 
