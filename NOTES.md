@@ -50,9 +50,12 @@
   a host's capitals, a default port and dot segments don't count. The scheme, a path's capitals, a
   last slash, `//` and `;` do. Queries and fragments stay as they're written. That holds where
   browsers differ: `/b[1]` is `/b%5B1%5D`, and `example.com.` is another host than `example.com`.
-- An address is refused if it has a control character, a space at either end, a backslash or a
-  broken `%` escape in its path, a user name, a scheme other than http and https, or a host that's
-  neither a plain ASCII name nor an IP address. An IPv6 address can't have a zone.
+- An address is refused if it has a control character, a backslash or a broken `%` escape in its
+  path, a user name, a scheme other than http and https, or a host that's neither a plain ASCII name
+  nor an IP address. An IPv6 address can't have a zone.
+- An address is refused if it starts or ends with Unicode white space, U+200B, U+2060 or U+FEFF,
+  even at the end of a query or a fragment. The character is named as in `U+00A0`, but a space, a
+  tab and a line break are named in words. A list's line that has nothing visible is blank.
 - The files are UTF-8. The rules file has the header `from,to` and no other columns. Every mistake
   in the first file that has any is listed with its line, up to a row that isn't valid CSV.
 - A second `--site` is refused.

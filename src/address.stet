@@ -13,7 +13,8 @@ pub type AddressError =
   | blank
   | dropped(Char)
   | rejected(reason: Text)
-  | misread(Char)  // Browsers and urllib.parse disagree about what it means.
+  | misread(Char)    // Browsers and urllib.parse disagree about what it means.
+  | invisible(Char)  // It's at the start or the end.
   | bad_escape
   | not_web
   | bad_host
@@ -26,6 +27,7 @@ pub fn AddressError.complaint(self) -> Text {
     :dropped(char) => "has {char_name(char)} that urllib.parse would silently drop"
     :rejected(reason) => "is rejected by urllib.parse: {reason}"
     :misread(char) => "has {char_name(char)} that a browser would drop or change"
+    :invisible(char) => "has {char_name(char)} at its start or end, where it can't be seen"
     :bad_escape => "has a % without two hex digits after it. For a % itself, write %25"
     :not_web => "doesn't start with http:// or https://"
     :bad_host => "needs a plain ASCII host name or an IP address, with no user name"
@@ -150,9 +152,16 @@ fn checked_parts(text: Str) -> Parts {
   }
 
   if text.ends_with(" ") { fail AddressError.misread(' ') }
+  if text.chars.first() is some(char) and is_invisible(char) { fail AddressError.invisible(char) }
+  if text.chars.last() is some(char) and is_invisible(char) { fail AddressError.invisible(char) }
   if written.path.has('\\') { fail AddressError.misread('\\') }
   if written.path.bytes.percent_decode() is none { fail AddressError.bad_escape }
   written
+}
+
+// This leaves out the joiners U+200C and U+200D, which can be part of a word.
+fn is_invisible(char: Char) -> Bool {
+  char.is_space() or char is '\u{200b}' | '\u{2060}' | '\u{feff}'
 }
 
 fn resolved(written: Parts, base: Page) -> Address {
