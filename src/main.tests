@@ -1,4 +1,5 @@
 // These tests run the real main, with the real urllib.parse, on a simulated machine.
+import csv
 import server/scenarios { CommandResult, run_command, start_command, write_file }
 import ./command_model
 import ./model
@@ -772,6 +773,37 @@ test "it may be escaped or inside an address, and a joiner may end one" with sce
     result = flattened(rules, "", "\u{feff}/search\n\u{a0}\n\u{200b}\n", "--paths ")
     expect result.exit_code == 0
     expect result.stdout == "from,to\n/old%C2%A0,/search\n/a%C2%A0b,/search\n/c%E2%80%8C,/search\n"
+  })
+}
+
+// Runs the command with these bytes in one of its files, each ~ standing for a bad one.
+fn with_bad_bytes(file: Str, text: Str, bad: [u8] = [0xE9]) -> CommandResult {
+  _ = flattened("")
+  write_file(file, text.bytes.replace("~", bad))
+  run_command(arguments)
+}
+
+fn refusals(messages: [Text]) -> CommandResult { refusal(messages.join("\nflatten-redirects: ")) }
+
+test "a line that isn't UTF-8 is listed among the other mistakes" with scenarios {
+  with_tool(() => {
+    expect with_bad_bytes("rules", "from,to\n/a\t,/b\n/caf~,/b\n") == refusals([
+      `rules:2: "from" has a tab that urllib.parse would silently drop`,
+      "rules:3: the line isn't UTF-8 text",
+    ])
+  })
+}
+
+test "it's listed inside quotes, as the header, and after a row that isn't CSV" with scenarios {
+  with_tool(() => {
+    expect with_bad_bytes("rules", "from,to\n/a,\"/b\n~\"\n/c\n/~,/d\n") == refusals([
+      `rules:2: "to" has a line break that urllib.parse would silently drop`,
+      "rules:3: the line isn't UTF-8 text",
+      "rules:4: {csv.ErrorKind.wrong_cell_count.message()}",
+      "rules:5: the line isn't UTF-8 text",
+    ])
+    expect with_bad_bytes("rules", "~from,to\n/a,/b\n")
+      == refusal("rules:1: the line isn't UTF-8 text")
   })
 }
 
