@@ -807,6 +807,58 @@ test "it's listed inside quotes, as the header, and after a row that isn't CSV" 
   })
 }
 
+// A real U+FFFD is no mistake, though a lossy decoder writes one for each bad byte.
+table Line    | address: Str | complaint: Str {
+  good        | "/é\u{fffd}" | ""
+  blank       | ""           | ""
+  tab         | "/a\t"       | "has a tab"
+  bad         | "/caf~"      | "isn't UTF-8"
+  bad_twice   | "~/~"        | "isn't UTF-8"
+  tab_and_bad | "/\t~"       | "isn't UTF-8"
+}
+
+// Windows-1252, a stray tail, two that are cut short, an overlong slash, a surrogate and UTF-16.
+const bad_bytes: List<List<u8>> = [
+  [0xE9],
+  [0x80],
+  [0xE2, 0x82],
+  [0xF0, 0x9F, 0x98],
+  [0xC0, 0xAF],
+  [0xED, 0xA0, 0x80],
+  [0xFF, 0xFE],
+]
+
+type File = rules | live | old_list
+
+test "every line with a mistake is listed once, in order" (
+  file: File,
+  lines: List<Line>,
+  kind: u8,
+  is_from_windows: Bool,
+) with scenarios {
+  name = if file == :old_list { "old" } else { file.name }
+  var rows: List<Text> = if file == :rules { ["from,to"] } else { [] }
+  var expected = List<(Int, Line)>()
+  for line in lines {
+    rows.push(if file == :rules and line != :blank { "{line.address},/b" } else { line.address })
+    if line.complaint != "" { expected.push((rows.size, line)) }
+  }
+
+  text = if is_from_windows { "\u{feff}" + rows.join("\r\n") } else { rows.join("\n") }
+  with_tool(() => {
+    result = with_bad_bytes(name, text, bad_bytes[Int(kind) % bad_bytes.size])
+    expect (result.exit_code == 2) == not expected.is_empty()
+    if expected.is_empty() { return }
+
+    messages = result.stderr.lines()
+    expect result.stdout == "" and messages.size == expected.size
+    for at, (number, line) in expected {
+      expect messages[at].starts_with("flatten-redirects: {name}:{number}: ")
+      expect messages[at].contains(line.complaint)
+    }
+  })
+}
+
 test "output that's lost is a failure" with scenarios {
   with_tool(() => {
     _ = flattened("/a,/b\n")
