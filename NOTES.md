@@ -58,6 +58,7 @@
   tab and a line break are named in words. A list's line that has nothing visible is blank.
 - The files are UTF-8. The rules file has the header `from,to` and no other columns. Every mistake
   in the first file that has any is listed with its line, up to a row that isn't valid CSV.
+- A line that isn't UTF-8 is listed once, for that alone, even after a row that isn't valid CSV.
 - A second `--site` is refused.
 - In the lists of pages, blank lines, queries and fragments are ignored.
 - The site's hosts are that of `--site`, and any with a live page or a rule. A chain that ends on

@@ -17,6 +17,24 @@ pub data Mistakes { all: List<Mistake> }
 
 type Problem { message: Text }
 
+// Passes a file's text to `parse`. A line that isn't UTF-8 is listed for that alone, among the
+// mistakes on the other lines.
+pub fn read_utf8<T: Owned>(bytes: [u8], parse: fn(Str) -> T fails Mistakes) -> T {
+  if bytes.utf8() is some(text) { return parse(text) }
+
+  var bad_lines = Set<Int>()
+  for index, line in bytes.lines() {
+    if line.utf8() is none { bad_lines.add(index + 1) }
+  }
+
+  var mistakes = bad_lines.map(line => Mistake { line, message: "the line isn't UTF-8 text" })
+  _ = parse(bytes.utf8_lossy()) catch e {
+    mistakes.append(e.all.filter(each => not bad_lines.has(each.line)))
+  }
+
+  fail Mistakes { all: mistakes.sorted_by(each => each.line) }
+}
+
 // Reads a CSV file with the columns `from` and `to`.
 pub fn read_rules(text: Str, site: Page) -> List<Rule> {
   claim if succeeds { has_no_stray_star(result) }

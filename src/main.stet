@@ -46,8 +46,8 @@ fn read_site(text: Str) -> Page {
 }
 
 fn read_file<T: Owned>(file: cli.File, parse: fn(Str) -> T fails Mistakes) -> T {
-  text = io.read_text(file.path()) catch e { fail BadInput { messages: ["{e.unquoted()}"] } }
-  parse(text) catch e {
+  bytes = io.read(file.path()) catch e { fail BadInput { messages: ["{e.unquoted()}"] } }
+  inputs.read_utf8(bytes, parse) catch e {
     fail BadInput { messages: e.all.map(each => "{file.text()}:{each.line}: {each.message}") }
   }
 }
