@@ -859,6 +859,18 @@ test "every line with a mistake is listed once, in order" (
   })
 }
 
+test "a growing loop doesn't catch the addresses that a deep rule lets out" with scenarios {
+  deep = "{"/en".repeat(40)}/old"
+  with_tool(() => {
+    listed = "/shop/1\n/old\n/shop/old\n/en/old\n"
+    result = flattened("/*,/en/*\n{deep},https://b.test/\n", listed, "", "--paths ")
+    expect result.exit_code == 1
+    expect result.stdout
+      == "from,to\n{deep},https://b.test/\n/old,https://b.test/\n/en/old,https://b.test/\n"
+    expect result.stderr.contains("6 old addresses, 3 redirects (2 shortened), 1 loop, 0 dead ends")
+  })
+}
+
 test "output that's lost is a failure" with scenarios {
   with_tool(() => {
     _ = flattened("/a,/b\n")
