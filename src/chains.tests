@@ -84,6 +84,61 @@ test "a deep rule that's never met doesn't add to the memory that a chain keeps"
   expect remembered(lines + [deep], "/a/x") == remembered(lines, "/a/x")
 }
 
+// Counts the hops that are followed from the last of these addresses, after the others.
+fn hops_for_last(lines: [Text], starts: [Text]) -> Int {
+  rules = rules_of(lines)
+  var known = Map<Page, Fate>(), trail = List<Hop>()
+  for start in starts[..starts.size - 1] { _ = follow(rules, at(start).page, edit known) }
+  _ = walk(rules, at(starts[starts.size - 1]).page, known, edit trail)
+  trail.size
+}
+
+// Each makes the addresses in /a/ longer forever.
+table Growth  | lines: Str {
+  one_rule    | "/a/* /a/b/*"
+  whole_site  | "/* /b/*"
+  own_name    | "/a/* /a/a/*"
+  with_a_dip  | "/a/* /b/c/d/*,/b/c/* /a/*"
+  after_a_cut | "/a/* /*,/* /b/*"
+  two_hosts   | "/* x/b/*,x/* /*"
+}
+
+table DeepRule | line: Str {
+  exact        | "@/old /out"
+  prefix       | "@/old/* /out"
+  other_host   | "y@/* /out"
+  target       | "/out @"
+}
+
+table Word | text: Str {
+  a        | "a"
+  b        | "b"
+  d        | "d"
+  old_page | "old"
+  shop     | "shop"
+}
+
+type Words = List<Word> where it.size <= 3
+
+fn path_of(words: [Word]) -> Text { words.map(word => "/{word.text}").join("") }
+
+test "a deep rule doesn't send each address in a growing loop as deep" (
+  growth: Growth,
+  deep: DeepRule,
+  folder: Word,
+  before: Words,
+  after: Words,
+  has_old_names: Bool,
+) {
+  var lines: List<Text> = growth.lines.split(',').map(line => "{line}")
+  lines.push(deep.line.replace("@", "/a" + "/{folder.text}".repeat(60)))
+  starts = List.filled_by(5, n => "/a{path_of(before)}/{n}{path_of(after)}")
+  if has_old_names { lines.append(starts.map(start => "/was{start} {start}")) }
+
+  // A chain that does meet the deep rule has that many hops.
+  if fate_of(lines, starts[4]) is :loops(_) { expect hops_for_last(lines, starts) < 40 }
+}
+
 test "chains end where the model's do" (generated: model.Input) {
   input = each(generated, generated.at_home())
   all = rules_of(input.redirects.map(redirect => "{redirect.source()} {redirect.target()}"))
