@@ -240,5 +240,6 @@ what was written, or the address is refused.
 All that the command prints, with and without `--whole` and `--paths`, is compared with a plain
 model's, on generated maps with several schemes, hosts and ports, relative targets and escapes. So
 is the report of every small map from a set of pieces that meet in one folder. It's also run on maps
-of up to 40,000 rules, on 10,000 prefix rules with 100,000 live pages, with rules 500 folders deep,
-and on whole maps of 20,000 rules in several shapes, which take a few seconds.
+of up to 40,000 rules, on 10,000 prefix rules with 100,000 live pages, on 20,000 addresses in a growing
+loop beside a rule that's 500 folders deep, and on whole maps of 20,000 rules in several shapes,
+which take a few seconds.

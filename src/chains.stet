@@ -3,6 +3,7 @@ import ./address { Address, Page }
 import ./browser {
   Hops, Visit, ends_at, is_endless, landing, lasts, line_at, next_page, page_at, step,
 }
+import ./growth { GrowingLoops, keeps_rest_above, stays_above }
 import ./rules { Rules, matches, redirected, rule_for }
 
 part proofs/chains, proofs/laps, proofs/ending
@@ -116,26 +117,36 @@ pub fn follow_all(rules: Rules, pages: [Page]) -> List<Outcome> {
   claim result.size == pages.size and every at, page in pages { result[at].page == page }
   claim every outcome in result { is_fate(rules, outcome.page, outcome.fate) }
 
-  var outcomes = List<Outcome>(), known = Map<Page, Fate>()
+  var outcomes = List<Outcome>(), known = Map<Page, Fate>(), growing = GrowingLoops.new(rules)
   for page in pages {
-    outcomes.push(Outcome { page, fate: follow(rules, page, edit known) })
+    outcomes.push(Outcome { page, fate: follow(rules, page, edit known, edit growing) })
   }
 
   outcomes
 }
 
-data Hop { from: Page, to: Address, line: Int }
+data Hop { from: Page, to: Address, line: Int, keeps_rest: Bool }
+
+// Where a walk stopped. If the chain only grows from there, `floor` is a size that it's never
+// below.
+data Stop { fate: Fate, floor: Int? = none }
 
 // Walks the chain until its fate is plain, and then back, to record the fates of its pages. It
 // records only the first page that each rule redirects, since a loop that grows can pass very many
 // that no other chain will.
-fn follow(rules: Rules, start: Page, edit known: Map<Page, Fate>) -> Fate {
-  proved require are_fates(rules, known)
-  claim is_fate(rules, start, result) and are_fates(rules, known)
+fn follow(
+  rules: Rules,
+  start: Page,
+  edit known: Map<Page, Fate>,
+  edit growing: GrowingLoops,
+) -> Fate {
+  proved require are_fates(rules, known), growing.are_from(rules)
+  claim is_fate(rules, start, result) and are_fates(rules, known) and growing.are_from(rules)
 
   var trail = List<Hop>()
-  var fate = walk(rules, start, known, edit trail)
-  var first_uses = Map<Int, Int>()
+  stop = walk(rules, start, known, growing, edit trail)
+  record_heads(proof_only(rules), proof_only(start), trail, stop, edit growing)
+  var fate = stop.fate, first_uses = Map<Int, Int>()
   for at, hop in trail { _ = first_uses.get_or_insert(hop.line, at) }
   for at, hop in reverse trail {
     invariant is_fate(rules, page_after(start, trail, at), fate) and are_fates(rules, known)
@@ -145,6 +156,37 @@ fn follow(rules: Rules, start: Page, edit known: Map<Page, Fate>) -> Fate {
   }
 
   fate
+}
+
+// Records the pages of a growing loop that its chain is never again shorter than. To save memory,
+// each is at most half as far along as the one after it, which at most doubles a later walk.
+fn record_heads(
+  rules: ProofOnly<Rules>,
+  start: ProofOnly<Page>,
+  trail: [Hop],
+  stop: Stop,
+  edit growing: GrowingLoops,
+) {
+  proved require is_trail(rules, start, trail), growing.are_from(rules)
+  proved require is_stop(rules, page_after(start, trail, trail.size), stop)
+  claim growing.are_from(rules)
+
+  :loops(found) = stop.fate else return
+  var floor = stop.floor else return
+  var due = trail.size
+  for at, hop in reverse trail {
+    invariant is_fate(rules, page_after(start, trail, at), :loops(found))
+    invariant stays_above(rules, page_after(start, trail, at), floor) and growing.are_from(rules)
+
+    if not hop.keeps_rest { return }
+    proof blame_leads_back(rules, hop.from, found)
+    proof floor_leads_back(rules, hop.from, floor)
+    floor = min(floor, hop.from.size)
+    if hop.from.size == floor and at <= due {
+      growing.add(rules, hop.from, found)
+      due = at / 2
+    }
+  }
 }
 
 fn fate_before(hop: Hop, take later: Fate) -> Fate {
@@ -172,10 +214,16 @@ fn fate_before(hop: Hop, take later: Fate) -> Fate {
 //
 // There's no limit on hops. Loops are found by Brent's method, which compares each page with a mark
 // that moves up ever less often. The mark also moves to any page that's shorter than it.
-fn walk(rules: Rules, start: Page, known: Map<Page, Fate>, edit trail: List<Hop>) -> Fate {
-  proved require trail.is_empty() and are_fates(rules, known)
+fn walk(
+  rules: Rules,
+  start: Page,
+  known: Map<Page, Fate>,
+  growing: GrowingLoops,
+  edit trail: List<Hop>,
+) -> Stop {
+  proved require trail.is_empty() and are_fates(rules, known), growing.are_from(rules)
   claim is_trail(rules, start, trail)
-  claim is_fate(rules, page_after(start, trail, trail.size), result)
+  claim is_stop(rules, page_after(start, trail, trail.size), result)
 
   var page = copy start, mark = 0, patience = 1
   loop {
@@ -198,10 +246,14 @@ fn walk(rules: Rules, start: Page, known: Map<Page, Fate>, edit trail: List<Hop>
       patience - (trail.size - mark),
     )
 
-    if known.get(page) is some(fate) { return fate }
-    rule = rules.winner(page) else return :ends(Address { page }, 0)
+    if growing.loop_for(proof_only(rules), page) is some(found) {
+      return Stop { fate: :loops(found), floor: page.size }
+    }
+
+    if known.get(page) is some(fate) { return Stop { fate } }
+    rule = rules.winner(page) else return Stop { fate: :ends(Address { page }, 0) }
     to = rule.target_for(page)
-    trail.push(Hop { from: page, to, line: rule.line })
+    trail.push(Hop { from: page, to, line: rule.line, keeps_rest: rule.keeps_rest })
     page = to.page
     prove page == page_at(rules, start, trail.size)
 
@@ -215,7 +267,9 @@ fn walk(rules: Rules, start: Page, known: Map<Page, Fate>, edit trail: List<Hop>
       }
 
       proof lap_is_loop(rules, start, Lap { first: mark, size: trail.size - mark }, found)
-      return :loops(Frozen.of(found))
+      if not found.grows { return Stop { fate: :loops(Frozen.of(found)) } }
+      proof lap_stays_above(rules, start, Lap { first: mark, size: trail.size - mark })
+      return Stop { fate: :loops(Frozen.of(found)), floor: marked.size }
     }
 
     if trail.size - mark == patience {

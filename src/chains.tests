@@ -63,16 +63,17 @@ test "a chain may be far longer than the list of rules" {
   expect fate_of(lines, "/10/x") == :ends(at("/x"), 2047)
 }
 
-// Counts the pages that are kept in memory once this chain has been followed.
+// Counts the fates that are kept in memory once this chain has been followed.
 fn remembered(lines: [Text], start: Str) -> Int {
-  var known = Map<Page, Fate>()
-  _ = follow(rules_of(lines), at(start).page, edit known)
+  rules = rules_of(lines)
+  var known = Map<Page, Fate>(), growing = GrowingLoops.new(rules)
+  _ = follow(rules, at(start).page, edit known, edit growing)
   known.size
 }
 
 type Depth = Int where 1 <= it <= 40
 
-test "a deep rule that's never met doesn't add to the memory that a chain keeps" (depth: Depth) {
+test "a deep rule that's never met doesn't add to the fates that a chain keeps" (depth: Depth) {
   lines = each<List<Text>>(
     ["/a/* /a/b/*"],
     ["/a/* /b/c/d/*", "/b/c/* /a/*"],
@@ -87,9 +88,12 @@ test "a deep rule that's never met doesn't add to the memory that a chain keeps"
 // Counts the hops that are followed from the last of these addresses, after the others.
 fn hops_for_last(lines: [Text], starts: [Text]) -> Int {
   rules = rules_of(lines)
-  var known = Map<Page, Fate>(), trail = List<Hop>()
-  for start in starts[..starts.size - 1] { _ = follow(rules, at(start).page, edit known) }
-  _ = walk(rules, at(starts[starts.size - 1]).page, known, edit trail)
+  var known = Map<Page, Fate>(), growing = GrowingLoops.new(rules), trail = List<Hop>()
+  for start in starts[..starts.size - 1] {
+    _ = follow(rules, at(start).page, edit known, edit growing)
+  }
+
+  _ = walk(rules, at(starts[starts.size - 1]).page, known, growing, edit trail)
   trail.size
 }
 
@@ -137,6 +141,26 @@ test "a deep rule doesn't send each address in a growing loop as deep" (
 
   // A chain that does meet the deep rule has that many hops.
   if fate_of(lines, starts[4]) is :loops(_) { expect hops_for_last(lines, starts) < 40 }
+}
+
+test "a long walk keeps only a few heads" {
+  rules = rules_of(["/* /b/*", "y{"/b".repeat(500)} /out"])
+  var known = Map<Page, Fate>(), growing = GrowingLoops.new(rules)
+  _ = follow(rules, at("/x").page, edit known, edit growing)
+  expect growing.by_head.size <= 10
+}
+
+test "an address has the same fate after others as it has alone" (
+  growth: Growth,
+  more: List<(DeepRule, Words)>,
+  paths: List<Words>,
+) {
+  var lines: List<Text> = growth.lines.split(',').map(line => "{line}")
+  lines.append(more.map(((deep, words)) => deep.line.replace("@", "/a{path_of(words)}")))
+  starts: List<Text> = paths.flat_map(words => ["/a{path_of(words)}/1", "/a{path_of(words)}"])
+  for index, outcome in follow_all(rules_of(lines), starts.map(start => at(start).page)) {
+    expect outcome.fate == fate_of(lines, starts[index])
+  }
 }
 
 test "chains end where the model's do" (generated: model.Input) {

@@ -3,6 +3,7 @@ part of chains
 spec fn is_hop(rules: Rules, hop: Hop) -> Bool {
   rule_for(rules, hop.from) is some(rule)
     and hop.line == rule.line
+    and hop.keeps_rest == rule.keeps_rest
     and hop.to.page == next_page(rule, hop.from)
     and hop.to.query == rule.to.query
     and hop.to.fragment == rule.to.fragment
@@ -20,4 +21,9 @@ spec fn is_trail(rules: Rules, start: [Text], trail: [Hop]) -> Bool {
 
 spec fn are_fates(rules: Rules, known: Map<Page, Fate>) -> Bool {
   every page, fate in known { is_fate(rules, page, fate) }
+}
+
+spec fn is_stop(rules: Rules, page: [Text], stop: Stop) -> Bool {
+  is_fate(rules, page, stop.fate)
+    and if stop.floor is some(floor) { stays_above(rules, page, floor) } else { true }
 }

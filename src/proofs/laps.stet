@@ -195,3 +195,53 @@ proof fn lap_leads_back(rules: Rules, page: [Text], lap: Lap, found: Loop) {
     browser.hops_add_up(rules, page, 1, before.count + lap.size)
   }
 }
+
+// A lap that makes the page longer can't have a fixed target, since that would start it afresh.
+proof fn lap_keeps_rest(rules: Rules, start: [Text], lap: Lap, at: Int) {
+  require closes(rules, start, lap), gets_longer(rules, start, lap), at >= lap.first
+  require every each in lap.first..lap.first + lap.size { line_at(rules, start, each) is not none }
+  claim keeps_rest_above(rules, page_at(rules, start, at), page_at(rules, start, lap.first).size)
+  decreases at
+
+  lap_recurs(rules, start, lap, at)
+  lap_recurs(rules, start, lap, at + 1)
+  if at >= lap.first + lap.size {
+    lap_keeps_rest(rules, start, lap, at - lap.size)
+    lap_recurs(rules, start, lap, at - lap.size)
+  }
+}
+
+proof fn lap_stays_above(rules: Rules, start: [Text], lap: Lap) {
+  require closes(rules, start, lap), gets_longer(rules, start, lap)
+  require every each in lap.first..lap.first + lap.size { line_at(rules, start, each) is not none }
+  claim stays_above(
+    rules,
+    page_at(rules, start, lap.first + lap.size),
+    page_at(rules, start, lap.first).size,
+  )
+
+  last = lap.first + lap.size
+  floor = page_at(rules, start, lap.first).size
+  prove every hops: Hops {
+    if hops.count >= 0 {
+      keeps_rest_above(rules, page_at(rules, page_at(rules, start, last), hops.count), floor)
+    }
+  } by {
+    browser.hops_add_up(rules, start, last, hops.count)
+    lap_keeps_rest(rules, start, lap, last + hops.count)
+  }
+}
+
+proof fn floor_leads_back(rules: Rules, page: [Text], floor: Int) {
+  require stays_above(rules, step(rules, page), floor), keeps_rest_above(rules, page, 0)
+  claim stays_above(rules, page, min(floor, page.size))
+
+  prove every hops: Hops {
+    if hops.count > 0 {
+      keeps_rest_above(rules, page_at(rules, page, hops.count), floor)
+    }
+  } by {
+    before = Hops { count: hops.count - 1 }
+    browser.hops_add_up(rules, page, 1, before.count)
+  }
+}
