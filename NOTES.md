@@ -1,12 +1,7 @@
 # Notes
 
 ## Open questions
-- The ticket for `--paths` asks for every address on `--site` as a path. In two cases that path would
-  mean another address, and break rules 1 and 12, so the full URL is kept. Is that what you want?
-  - A `to` whose `from` isn't on `--site`, since a path there stays on the scheme, host and port of
-    `from`. `http://a.test/*,https://a.test/*` would become `http://a.test/*,/*`, which is a loop.
-  - A path that starts with `//`, in either column. `https://a.test//b.test/x` would become
-    `//b.test/x`, which is on the host b.test.
+None.
 
 ## Rules that must always hold
 1. A flattened redirect takes a visitor to exactly the address that the original chain reached,

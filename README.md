@@ -29,8 +29,8 @@ it. So it can be relative, and a path stays on the scheme and host of `from`: in
 
 `/blog/*` is a prefix rule. If `to` ends in `/*` too, the rest of the path is kept. A visitor's
 query and fragment are carried along, unless `to` has its own. An exact rule beats a prefix rule,
-and a longer prefix beats a shorter one. The rest can only be kept in the path, so a `*` in the query
-or fragment of `to` is refused. For a star itself, write `%2A`.
+and a longer prefix beats a shorter one. The rest can only be kept in the path, so a `*` in the
+query or fragment of `to` is refused. For a star itself, write `%2A`.
 
 The single hops go to standard output, in the same format:
 
@@ -92,6 +92,7 @@ prefixes whose unlisted addresses do. It changes no row or exit code.
 | 1 | There's a loop or a dead end. The redirects are still printed, but a loop leaves no whole map. |
 | 2 | An input has a mistake, such as a tab that urllib.parse would silently drop. Nothing is flattened. |
 | 3 | The redirects or the report couldn't be written. |
+| 101 | The command crashed. |
 
 ## A whole map
 With `--whole`, the output has prefix rows too, and is one file to install in place of your rules.
@@ -150,6 +151,18 @@ An address on `--site` stays a full URL in the two cases where its path would me
 - It's the `to` of a row whose `from` isn't on `--site`, as in the last row above. A path there
   stays on the scheme, host and port of `from`, so `http://example.com/*,/*` would be a loop.
 - Its path starts with `//`, as in `https://example.com//x`. By itself, `//x` names the host `x`.
+
+## Limits
+- A list's whole line is one address, even with a comma or a space. `/blog/x,2020` isn't `/blog/x`.
+- A leading `//` names a host, so `//blog/x` is the page `/x` on the host `blog`.
+- IP addresses are compared as text, so `[::1]` and `[0:0:0:0:0:0:0:1]` are two hosts.
+- "No index" becomes a dead end once its row is an exact rule. So a map that passes can fail when
+  its output is read back as rules.
+- With `--whole`, exit code 1 can mean an empty output, so check before installing it.
+- Exit code 101 is a crash.
+- A loop that grows is followed until an address is longer than the deepest rule, and its other
+  addresses share that walk. Beside a rule that's 500 folders deep, each separate loop takes about
+  20 ms, and an address whose chain really has 500 hops takes about 10 ms.
 
 ## What's proved
 The proofs start from the rules and pages as they've been read, whatever those are, and end at the
@@ -240,6 +253,6 @@ what was written, or the address is refused.
 All that the command prints, with and without `--whole` and `--paths`, is compared with a plain
 model's, on generated maps with several schemes, hosts and ports, relative targets and escapes. So
 is the report of every small map from a set of pieces that meet in one folder. It's also run on maps
-of up to 40,000 rules, on 10,000 prefix rules with 100,000 live pages, on 20,000 addresses in a growing
-loop beside a rule that's 500 folders deep, and on whole maps of 20,000 rules in several shapes,
-which take a few seconds.
+of up to 40,000 rules, on 10,000 prefix rules with 100,000 live pages, on 20,000 addresses in a
+growing loop beside a rule that's 500 folders deep, and on whole maps of 20,000 rules in several
+shapes, which take a few seconds.
