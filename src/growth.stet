@@ -68,7 +68,6 @@ pub fn GrowingLoops.add(edit self, rules: ProofOnly<Rules>, page: [Text], found:
   claim @are_from(rules)
 
   size = @head_size(page) else return
-  prove page == page[..size] + page[size..]
   proof head_is_caught(rules, page[..size], page[size..], found)
   @by_head[copy page[..size]] = found
 }

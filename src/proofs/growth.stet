@@ -35,7 +35,6 @@ proof fn same_rule(rules: Rules, head: [Text], tail: [Text], other: [Text]) {
   claim rule_for(rules, head + other) == rule_for(rules, head + tail)
   claim if rule_for(rules, head + tail) is some(rule) { rule.from.page.size <= head.size }
 
-  prove (head + tail)[head.size] == tail[0] and (head + other)[head.size] == other[0]
   prove every pattern, _ in rules.by_pattern {
     if matches(pattern, head + tail) or matches(pattern, head + other) {
       pattern.is_prefix and pattern.page.size <= head.size
@@ -57,16 +56,10 @@ proof fn stay_twins(rules: Rules, head: [Text], tail: [Text], other: [Text], hop
   decreases hops
 
   page = page_at(rules, head + tail, hops)
-  prove keeps_rest_above(
-    rules,
-    page_at(rules, head + tail, Hops { count: hops }.count),
-    head.size + tail.size,
-  )
   if hops > 0 {
     stay_twins(rules, head, tail, other, hops - 1)
     earlier = page_at(rules, head + tail, Hops { count: hops - 1 }.count)
     prove keeps_rest_above(rules, earlier, head.size + tail.size)
-    same_rule(rules, earlier[..earlier.size - tail.size], tail, other)
   }
 
   same_rule(rules, page[..page.size - tail.size], tail, other)
@@ -76,8 +69,6 @@ proof fn lasts_above(rules: Rules, start: [Text], floor: Int, at: Int, hops: Int
   require stays_above(rules, start, floor), at >= 0
   claim lasts(rules, page_at(rules, start, at), hops)
   decreases max(hops, 0)
-
-  prove keeps_rest_above(rules, page_at(rules, start, Hops { count: at }.count), floor)
 
   if hops > 0 { lasts_above(rules, start, floor, at + 1, hops - 1) }
 }

@@ -203,7 +203,6 @@ proof fn lap_keeps_rest(rules: Rules, start: [Text], lap: Lap, at: Int) {
   claim keeps_rest_above(rules, page_at(rules, start, at), page_at(rules, start, lap.first).size)
   decreases at
 
-  lap_recurs(rules, start, lap, at)
   lap_recurs(rules, start, lap, at + 1)
   if at >= lap.first + lap.size {
     lap_keeps_rest(rules, start, lap, at - lap.size)
