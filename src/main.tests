@@ -16,11 +16,11 @@ fn flattened(
   write_file("rules", "from,to\n{rules}")
   write_file("old", old_addresses)
   write_file("live", live)
-  run_command(flags + arguments)
+  run_command("{flags} {arguments}".trim())
 }
 
 fn whole_map(rules: Str, old_addresses: Str = "", live: Str = "") -> CommandResult {
-  flattened(rules, old_addresses, live, flags: "--whole ")
+  flattened(rules, old_addresses, live, flags: "--whole")
 }
 
 fn with_tool(scene: fn()) { scenarios.run(main, autostart: false, scene) }
@@ -521,7 +521,7 @@ test "--paths prints the site's addresses as paths, in both columns" with scenar
     result = flattened(
       "/old,/mid?a=1\n/mid,https://a.test/new#top\n/index.html,/\n/start,https://a.test?from=start\n",
       live: "/\n/new\n",
-      flags: "--paths ",
+      flags: "--paths",
     )
     expect result.exit_code == 0
     expect result.stdout
@@ -537,7 +537,7 @@ test "--paths leaves another scheme, host or port whole, even if it's live" with
     rules = "/a,http://a.test/x\n/b,https://www.a.test/x\n/c,https://a.test:8443/x\n"
       + "/d,https://a.test.example/x\n/e,https://sso.test/in?next=https://a.test/x\n"
     live = "https://www.a.test/x\nhttp://a.test/x\nhttps://a.test:8443/x\n"
-    result = flattened(rules, "", live, flags: "--paths ")
+    result = flattened(rules, "", live, flags: "--paths")
     expect result.exit_code == 0 and result.stdout == "from,to\n{rules}"
     expect result.stderr.contains("0 dead ends")
   })
@@ -548,7 +548,7 @@ test "--paths keeps a prefix row's star" with scenarios {
     result = flattened(
       "/weblog/*,/blog/*\n/blog/*,/news/*\n/news/hi,/hello\n",
       live: "/news/\n/hello\n",
-      flags: "--paths --whole ",
+      flags: "--paths --whole",
     )
     expect result.exit_code == 0
     expect result.stdout == """
@@ -569,7 +569,7 @@ test "with --paths, a whole map is still ordered by its full URLs" with scenario
     result = flattened(
       "https://b.test/cart,https://shop.test/cart\n/en/*,/*\n/z,/\nhttp://a.test/shop,https://shop.test/\n",
       live: "/\n",
-      flags: "--paths --whole ",
+      flags: "--paths --whole",
     )
     expect result.exit_code == 0
     expect result.stdout == """
@@ -609,11 +609,11 @@ test "--paths goes by the port of --site, and keeps quotes and escapes" with sce
 test "--paths gives a loop no row, and no whole map" with scenarios {
   with_tool(() => {
     rules = "/faq,/help\n/help,/faq\n/jobs,/careers\n"
-    listed = flattened(rules, live: "/\n", flags: "--paths ")
+    listed = flattened(rules, live: "/\n", flags: "--paths")
     expect listed.exit_code == 1 and listed.stdout == "from,to\n/jobs,/careers\n"
     expect listed.stderr.contains("1 loop, 1 dead end")
 
-    withheld = flattened(rules, live: "/careers\n", flags: "--paths --whole ")
+    withheld = flattened(rules, live: "/careers\n", flags: "--paths --whole")
     expect withheld.exit_code == 1 and withheld.stdout == ""
     expect withheld.stderr.ends_with("\nno whole map: mend the loops first\n")
   })
@@ -623,18 +623,17 @@ test "--paths keeps a target whole if its row is on another origin" with scenari
   with_tool(() => {
     origin = each("http://a.test", "https://www.a.test", "https://a.test:8443")
     exact = "{origin}/x,https://a.test/x\n"
-    expect flattened(exact, flags: "--paths ").stdout == "from,to\n{exact}"
+    expect flattened(exact, flags: "--paths").stdout == "from,to\n{exact}"
     prefix = "{origin}/*,https://a.test/*\n"
-    expect flattened(prefix, flags: "--paths --whole ").stdout == "from,to\n{prefix}"
+    expect flattened(prefix, flags: "--paths --whole").stdout == "from,to\n{prefix}"
   })
 }
 
 test "--paths keeps an address whole if its path would look like a host" with scenarios {
   with_tool(() => {
     rules = "https://a.test//b.test/x,/x//y\n/a,https://a.test//b.test/y\n"
-    expect flattened(rules, flags: each("--paths ", "--paths --whole ")).stdout
-      == "from,to\n{rules}"
-    expect flattened("/en/*,/*\n", "/en//b.test", flags: "--paths ").stdout
+    expect flattened(rules, flags: each("--paths", "--paths --whole")).stdout == "from,to\n{rules}"
+    expect flattened("/en/*,/*\n", "/en//b.test", flags: "--paths").stdout
       == "from,to\n/en/,/\n/en//b.test,https://a.test//b.test\n"
   })
 }
@@ -652,7 +651,7 @@ const odd_addresses: List<Text> = [
 
 test "read back as rules, the rows mean the same with and without --paths" with scenarios {
   home = address.read_full("https://a.test").page
-  flags = each("", "--whole ")
+  flags = each("", "--whole")
   with_tool(() => {
     for from in odd_addresses {
       for to in odd_addresses {
@@ -697,7 +696,7 @@ test "each other host has one line, in order, whatever its scheme and port" with
         + "/help,https://b.test/help\n",
       old_addresses: "/store/hat\n//blog/x\n",
       live: "/\n",
-      flags: "--whole --paths ",
+      flags: "--whole --paths",
     )
     expect result.exit_code == 0
     expect result.stdout == """
@@ -752,7 +751,7 @@ test "a star in a target's query or fragment is refused" with scenarios {
 
 test "a star may be escaped in a target, or be in a listed query or fragment" with scenarios {
   with_tool(() => {
-    result = flattened("/all,/search?q=%2A\n", "/all#*\n", "/search?q=*\n", "--paths ")
+    result = flattened("/all,/search?q=%2A\n", "/all#*\n", "/search?q=*\n", "--paths")
     expect result.exit_code == 0 and result.stdout == "from,to\n/all,/search?q=%2A\n"
   })
 }
@@ -770,7 +769,7 @@ test "an invisible character at the end of an address is refused" with scenarios
 test "it may be escaped or inside an address, and a joiner may end one" with scenarios {
   with_tool(() => {
     rules = "/old%C2%A0,/search\n/a\u{a0}b,/search\n/c\u{200c},/search\n"
-    result = flattened(rules, "", "\u{feff}/search\n\u{a0}\n\u{200b}\n", "--paths ")
+    result = flattened(rules, "", "\u{feff}/search\n\u{a0}\n\u{200b}\n", "--paths")
     expect result.exit_code == 0
     expect result.stdout == "from,to\n/old%C2%A0,/search\n/a%C2%A0b,/search\n/c%E2%80%8C,/search\n"
   })
@@ -863,7 +862,7 @@ test "a growing loop doesn't catch the addresses that a deep rule lets out" with
   deep = "{"/en".repeat(40)}/old"
   with_tool(() => {
     listed = "/shop/1\n/old\n/shop/old\n/en/old\n"
-    result = flattened("/*,/en/*\n{deep},https://b.test/\n", listed, "", "--paths ")
+    result = flattened("/*,/en/*\n{deep},https://b.test/\n", listed, "", "--paths")
     expect result.exit_code == 1
     expect result.stdout
       == "from,to\n{deep},https://b.test/\n/old,https://b.test/\n/en/old,https://b.test/\n"
@@ -881,10 +880,13 @@ test "output that's lost is a failure" with scenarios {
 }
 
 // Spreads the old addresses over as many --old files as it takes.
-fn run_on(input: model.Input, old_per_file: Int, flags: Str = "") -> CommandResult {
+fn run_on(input: model.Input, is_whole: Bool, as_paths: Bool, old_per_file: Int) -> CommandResult {
   write_file("rules", "from,to\n" + input.redirects.map(redirect => redirect.row()).join(""))
   write_file("live", model.list_file(input.live))
-  var command = "{flags}--site https://a.test rules live"
+  var command = ""
+  if as_paths { command.add("--paths ") }
+  if is_whole { command.add("--whole ") }
+  command.add("--site https://a.test rules live")
   for index, spots in input.others.chunks(old_per_file) {
     write_file("old{index}", model.list_file(spots))
     command.add(" --old old{index}")
@@ -895,31 +897,32 @@ fn run_on(input: model.Input, old_per_file: Int, flags: Str = "") -> CommandResu
 
 type PerFile = Int where 1 <= it <= 20
 
-test "all that's printed, and the exit code, are the model's" (
-  generated: model.Input,
-  old_per_file: PerFile,
-) with scenarios {
-  input = each(generated, generated.at_home())
-  expected = command_model.printed_for(input)
+fn expect_as_in_model(
+  input: model.Input,
+  is_whole: Bool = false,
+  as_paths: Bool = false,
+  old_per_file: PerFile = 20,
+) {
+  expected = command_model.printed_for(input, is_whole, as_paths)
   with_tool(() => {
-    result = run_on(input, old_per_file)
+    result = run_on(input, is_whole, as_paths, old_per_file)
     expect result.stdout == expected.stdout
     expect result.stderr == expected.stderr
     expect result.exit_code == expected.exit_code
   })
 }
 
+test "all that's printed, and the exit code, are the model's" (
+  generated: model.Input,
+  old_per_file: PerFile,
+) with scenarios {
+  expect_as_in_model(each(generated, generated.at_home()), old_per_file: old_per_file)
+}
+
 test "all that --whole prints, and the exit code, are the model's" (generated: model.Input)
     with scenarios {
   given = each(generated, generated.at_home())
-  input = each(given, whole_model.without_loops(given))
-  expected = command_model.printed_for(input, is_whole: true)
-  with_tool(() => {
-    result = run_on(input, 20, flags: "--whole ")
-    expect result.stdout == expected.stdout
-    expect result.stderr == expected.stderr
-    expect result.exit_code == expected.exit_code
-  })
+  expect_as_in_model(each(given, whole_model.without_loops(given)), is_whole: true)
 }
 
 test "all that --paths prints, and the exit code, are the model's" (
@@ -927,11 +930,5 @@ test "all that --paths prints, and the exit code, are the model's" (
   is_whole: Bool,
 ) with scenarios {
   input = each(generated, whole_model.without_loops(generated))
-  expected = command_model.printed_for(input, is_whole, as_paths: true)
-  with_tool(() => {
-    result = run_on(input, 20, flags: if is_whole { "--paths --whole " } else { "--paths " })
-    expect result.stdout == expected.stdout
-    expect result.stderr == expected.stderr
-    expect result.exit_code == expected.exit_code
-  })
+  expect_as_in_model(input, is_whole, as_paths: true)
 }
