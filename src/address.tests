@@ -147,12 +147,14 @@ test "no ASCII character disappears when an address is resolved, raw or escaped"
   }
 }
 
-test "nor do the characters that url_parser.py uses as stand-ins" {
+test "no placeholder of url_parser.py disappears when an address is resolved" {
   expect_nothing_lost(each("\u{2205}", "/\u{2205}/", "\u{ff1b}", "%E2%88%85", "%EF%BC%9B"))
 }
 
 // Dot segments are meant to disappear, and have their own test.
-test "nor does any other character" (text: Text) { expect_nothing_lost(text.replace("/", "/x")) }
+test "no character of any text disappears when an address is resolved" (text: Text) {
+  expect_nothing_lost(text.replace("/", "/x"))
+}
 
 // Puts the text at each place in several hosts. Any that's accepted has only a host's characters.
 fn expect_plain_hosts(text: Str) {
@@ -173,7 +175,7 @@ test "no odd ASCII character gets into a host" {
   for byte in u8(0)..128 { expect_plain_hosts("{Char(byte)}") }
 }
 
-test "nor does any other text" (text: Text) { expect_plain_hosts(text) }
+test "no text gets an odd character into a host" (text: Text) { expect_plain_hosts(text) }
 
 test "a host has no scheme or port" {
   expect host(read_full(each("http://a.test/b:c", "https://a.test:8")).page) == "a.test"

@@ -132,11 +132,11 @@ fn expect_same_as_inside(char: Char) {
   }
 }
 
-test "any other character may end an address, if it may be inside one" (char: Char) {
+test "a visible character may end an address, if it may be inside one" (char: Char) {
   expect_same_as_inside(char)
 }
 
-test "that includes the joiners, and all that's around the spaces in Unicode" {
+test "a joiner, or a neighbor of Unicode's spaces, may end an address if it may be inside one" {
   for char in chars_where(char => Int(char) is 0..=0xFF | 0x2000..=0x206F | 0xFE00..=0xFEFE) {
     expect_same_as_inside(char)
   }

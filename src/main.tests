@@ -766,7 +766,8 @@ test "an invisible character at the end of an address is refused" with scenarios
   })
 }
 
-test "it may be escaped or inside an address, and a joiner may end one" with scenarios {
+test "an invisible character may be escaped or inside an address, and a joiner may end one"
+    with scenarios {
   with_tool(() => {
     rules = "/old%C2%A0,/search\n/a\u{a0}b,/search\n/c\u{200c},/search\n"
     result = flattened(rules, "", "\u{feff}/search\n\u{a0}\n\u{200b}\n", "--paths")
@@ -793,7 +794,8 @@ test "a line that isn't UTF-8 is listed among the other mistakes" with scenarios
   })
 }
 
-test "it's listed inside quotes, as the header, and after a row that isn't CSV" with scenarios {
+test "a line that isn't UTF-8 is listed inside quotes, as the header, and after invalid CSV"
+    with scenarios {
   with_tool(() => {
     expect with_bad_bytes("rules", "from,to\n/a,\"/b\n~\"\n/c\n/~,/d\n") == refusals([
       `rules:2: "to" has a line break that urllib.parse would silently drop`,
