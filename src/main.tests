@@ -49,6 +49,26 @@ test "every --old file is flattened" with scenarios {
   })
 }
 
+test "an address in two --old files is flattened once, where it's first listed" with scenarios {
+  with_tool(() => {
+    _ = flattened("/blog/*,/news/*\n", "/blog/2?utm=x\n\n/blog\n", "/news/\n/news/1\n/news/2\n")
+    write_file("more", "/blog/1\n/blog/2\n")
+    result = run_command("--site https://a.test --old old --old more rules live")
+    expect result.exit_code == 1
+    expect result.stdout == """
+      from,to
+      https://a.test/blog/,https://a.test/news/
+      https://a.test/blog/2,https://a.test/news/2
+      https://a.test/blog/1,https://a.test/news/1
+
+      """
+    expect result.stderr.contains(
+      "dead end: /blog isn't live, and no rule redirects it\n"
+        + "4 old addresses, 3 redirects (0 shortened), 0 loops, 1 dead end"
+    )
+  })
+}
+
 test "a second --site is refused" with scenarios {
   with_tool(() => {
     _ = flattened("/a,/b\n")

@@ -96,6 +96,25 @@ test "--paths keeps an address whole if its path would look like a host" with sc
   })
 }
 
+test "--paths keeps both kinds of full URL in one whole map" with scenarios {
+  with_tool(() => {
+    result = flattened(
+      "http://a.test/*,https://a.test/*\n/a,https://a.test//x\n",
+      live: "/\nhttps://a.test//x\n",
+      flags: "--whole --paths",
+    )
+    expect result.exit_code == 0
+    expect result.stdout == """
+      from,to
+      http://a.test/a,https://a.test//x
+      /a,https://a.test//x
+      http://a.test/*,https://a.test/*
+
+      """
+    expect result.stderr.contains("whole map: 2 exact rows, 1 prefix row")
+  })
+}
+
 // ## What stays the same
 
 test "with --paths, a whole map is still ordered by its full URLs" with scenarios {

@@ -1,5 +1,5 @@
 // The single hops that the command prints, without --whole.
-import server/scenarios
+import server/scenarios { run_command, write_file }
 import ../main { flattened, short, with_tool }
 
 test "every listed old address gets a single hop" with scenarios {
@@ -16,6 +16,42 @@ test "every listed old address gets a single hop" with scenarios {
       https://a.test/blog/y,https://a.test/news/y
 
       """
+  })
+}
+
+test "a relative target is resolved against its rule's from, or its prefix" with scenarios {
+  with_tool(() => {
+    result = flattened(
+      "/docs/v1/intro,../start\nHTTPS://A.test:443/x/../%7eann,docs/v1/./intro\n/docs/old/*,../help\n",
+      old_addresses: "/docs/old/a/b\n",
+      live: "/docs/start\n/docs/help\n",
+    )
+    expect result.exit_code == 0
+    expect result.stdout == """
+      from,to
+      https://a.test/docs/v1/intro,https://a.test/docs/start
+      https://a.test/~ann,https://a.test/docs/start
+      https://a.test/docs/old/,https://a.test/docs/help
+      https://a.test/docs/old/a/b,https://a.test/docs/help
+
+      """
+    expect result.stderr.contains(
+      "4 old addresses, 4 redirects (1 shortened), 0 loops, 0 dead ends"
+    )
+  })
+}
+
+test "a spreadsheet's file is flattened, and a comma is quoted again" with scenarios {
+  with_tool(() => {
+    write_file("rules", "\u{feff}From,To\r\n\"/a,b\",/c\r\n\r\n/c,/d\r\n")
+    write_file("live", "/d\r\n")
+    result = run_command("--site https://a.test rules live")
+    expect result.exit_code == 0
+    expect result.stdout
+      == "from,to\n\"https://a.test/a,b\",https://a.test/d\nhttps://a.test/c,https://a.test/d\n"
+    expect result.stderr.contains(
+      "2 old addresses, 2 redirects (1 shortened), 0 loops, 0 dead ends"
+    )
   })
 }
 

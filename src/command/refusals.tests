@@ -24,6 +24,15 @@ test "nothing is flattened if an input has a mistake" with scenarios {
   })
 }
 
+test "each mistake in a file gets a line of its own" with scenarios {
+  with_tool(() => {
+    expect flattened("/a,/b\tc\n/p?id=3,/b\n", live: "/b\n") == refusals([
+      `rules:2: "to" has a tab that urllib.parse would silently drop`,
+      `rules:3: "from" has a query or a fragment, but rules only match paths`,
+    ])
+  })
+}
+
 // ## Stars
 
 test "a star in a target's query or fragment is refused" with scenarios {

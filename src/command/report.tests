@@ -29,6 +29,24 @@ test "each loop is reported once, with the addresses that it catches" with scena
   })
 }
 
+test "loops are reported beside the redirects that they don't catch" with scenarios {
+  with_tool(() => {
+    result = flattened("/in,/b\n/a,/b\n/b,/a\n/docs/*,/docs/v2/*\n/ok,/\n", live: "/\n")
+    expect result.exit_code == 1 and result.stdout == "from,to\nhttps://a.test/ok,https://a.test/\n"
+    expect result.stderr.starts_with("""
+      loop: these rules go around forever
+        line 3: /a -> /b
+        line 4: /b -> /a
+        catches /in
+        catches /a
+        catches /b
+      loop: these rules make an address longer forever
+        line 5: /docs/* -> /docs/v2/*
+
+      """)
+  })
+}
+
 test "an exact rule for a prefix's own address doesn't hide what the prefix does" with scenarios {
   with_tool(() => {
     expect flattened("/a/,/\n/a/*,/b/*\n/b/*,/a/*\n", live: "/").stderr.contains("catches /a/*")
@@ -223,6 +241,18 @@ test "a rule that loses the visitor's query is reported, and its effect is kept"
   })
 }
 
+test "a bare ? discards an earlier rule's query, but not its fragment" with scenarios {
+  with_tool(() => {
+    result = flattened("/a,/b?from=a#top\n/b,/c?\n", live: "/c\n")
+    expect result.exit_code == 0
+    expect result.stdout
+      == "from,to\nhttps://a.test/a,https://a.test/c?#top\nhttps://a.test/b,https://a.test/c?\n"
+    expect result.stderr.contains(
+      "lost query: this rule discards the visitor's query\n  line 3: /b -> /c?\n"
+    )
+  })
+}
+
 test "conflicting rules and hidden pages are reported" with scenarios {
   with_tool(() => {
     result = flattened("/a,/b\n/a,/b\n/%61,https://a.test//c\n", live: "/a\n/b")
@@ -236,6 +266,17 @@ test "conflicting rules and hidden pages are reported" with scenarios {
       1 old address, 1 redirect (0 shortened), 0 loops, 0 dead ends
 
       """
+  })
+}
+
+test "two spellings of one address conflict, and the first rule hides its page" with scenarios {
+  with_tool(() => {
+    result = flattened("/a,/b\n/%61,/c\n", live: "/a\n/b\n")
+    expect result.exit_code == 0 and result.stdout == "from,to\nhttps://a.test/a,https://a.test/b\n"
+    expect result.stderr.contains(
+      "conflict: only the first of these rules applies\n  line 2: /a -> /b\n  line 3: /a -> /c\n"
+        + "hidden page: /a is live, but this rule redirects it\n"
+    )
   })
 }
 
