@@ -163,7 +163,7 @@ test "an address has the same fate after others as it has alone" (
   }
 }
 
-test "chains end where the model's do" (generated: model.Input) {
+test "chains end where the model's do" (generated: model.SampleInput) {
   input = each(generated, generated.at_home())
   all = rules_of(input.redirects.map(redirect => "{redirect.source()} {redirect.target()}"))
   urls = input.others.map(start => start.url())

@@ -20,7 +20,7 @@ test "only rules that are in force and keep the rest lead anywhere" {
   expect circular_lines(["/a/* /b/*", each("/b/k/* /a/", "/b/k /a/", "/a/* /*")]) == []
 }
 
-test "the circular rules are the model's" (generated: model.Input) {
+test "the circular rules are the model's" (generated: model.SampleInput) {
   redirects = each(generated, generated.at_home()).redirects
   expect circular_lines(redirects.map(redirect => "{redirect.source()} {redirect.target()}"))
     == whole_model.circular_rules(redirects).map(at => at + 1)

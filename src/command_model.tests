@@ -1,10 +1,10 @@
 // All that the command should print, worked out from the plain browser in model.tests.
-import ./model { Input, Redirect, browse, redirect_for }
+import ./model { SampleInput, SampleRedirect, browse, redirect_for }
 import ./whole_model
 
 pub data Printed { stdout: Text, stderr: Text, exit_code: Int }
 
-pub fn printed_for(input: Input, is_whole: Bool = false, as_paths: Bool = false) -> Printed {
+pub fn printed_for(input: SampleInput, is_whole: Bool = false, as_paths: Bool = false) -> Printed {
   redirects = input.redirects
   named: List<Text> = redirects.map(redirect => redirect.source().trim_suffix("*"))
   listed = Set.of(named + input.others.map(spot => spot.url())).keys()
@@ -71,14 +71,14 @@ fn printed_row(from: Str, to: Str, as_paths: Bool) -> Text {
 }
 
 // The first rule is on the line after the header.
-fn rule_line(redirects: [Redirect], at: Int) -> Text {
+fn rule_line(redirects: [SampleRedirect], at: Int) -> Text {
   redirect = redirects[at]
   target = if redirect.from.origin == :home { short(redirect.target()) } else { redirect.target() }
   "  line {at + 2}: {short(redirect.source())} -> {target}\n"
 }
 
 // Only b.test can be another site.
-fn is_ours(input: Input, url: Str) -> Bool {
+fn is_ours(input: SampleInput, url: Str) -> Bool {
   not url.starts_with("https://b.test/")
     or input.live.any(spot => spot.origin == :other)
     or input.redirects.any(redirect => redirect.from.origin == :other)
@@ -86,13 +86,13 @@ fn is_ours(input: Input, url: Str) -> Bool {
 
 fn folder_of(url: Str) -> Text { url.cut_last('/').0 + "/" }
 
-fn is_in_use(input: Input, folder: Str) -> Bool {
+fn is_in_use(input: SampleInput, folder: Str) -> Bool {
   input.live.any(spot => spot.url().starts_with(folder))
     or input.redirects.any(redirect => redirect.source().starts_with(folder))
 }
 
 // Names the rules that a browser is still meeting long after it set out.
-fn loop_heading(redirects: [Redirect], start: Str) -> Text {
+fn loop_heading(redirects: [SampleRedirect], start: Str) -> Text {
   var url: Text = start, visited = Set<Text>(), met = List<Int>()
   for _ in 0..150 {
     at = redirect_for(redirects, url) else panic("a loop never ends")
@@ -106,7 +106,7 @@ fn loop_heading(redirects: [Redirect], start: Str) -> Text {
   "loop: these rules {verb} forever\n" + Set.of(lowest).map(at => rule_line(redirects, at)).join("")
 }
 
-fn loop_entries(redirects: [Redirect], urls: [Text]) -> List<Text> {
+fn loop_entries(redirects: [SampleRedirect], urls: [Text]) -> List<Text> {
   var entries = Map<Text, Text>()
   for url in urls {
     if browse(redirects, url) is not none { continue }
@@ -118,7 +118,7 @@ fn loop_entries(redirects: [Redirect], urls: [Text]) -> List<Text> {
 }
 
 // Returns the addresses that end at each page of ours that isn't live, or at a folder's /*.
-fn stranded(input: Input, urls: [Text]) -> Map<Text, List<Text>> {
+fn stranded(input: SampleInput, urls: [Text]) -> Map<Text, List<Text>> {
   var by_end = Map<Text, List<Text>>()
   for url in urls {
     landing = browse(input.redirects, url) else continue
@@ -131,14 +131,14 @@ fn stranded(input: Input, urls: [Text]) -> Map<Text, List<Text>> {
   by_end
 }
 
-fn is_only_a_prefix(input: Input, url: Str) -> Bool {
+fn is_only_a_prefix(input: SampleInput, url: Str) -> Bool {
   input.redirects.any(redirect => redirect.source() == "{url}*")
     and not input.redirects.any(redirect => redirect.source() == url)
     and not input.others.any(spot => spot.url() == url)
 }
 
 // Returns the dead ends, and the warnings about index pages.
-fn missing_entries(input: Input, urls: [Text]) -> (List<Text>, List<Text>) {
+fn missing_entries(input: SampleInput, urls: [Text]) -> (List<Text>, List<Text>) {
   var pages = List<Text>(), folders = List<Text>(), indexes = List<Text>()
   for end, starts in stranded(input, urls) {
     from = starts.filter(url => url != end).map(url => "  reached from {short(url)}\n").join("")
@@ -156,7 +156,7 @@ fn missing_entries(input: Input, urls: [Text]) -> (List<Text>, List<Text>) {
   (pages + folders, indexes)
 }
 
-fn warning_entries(input: Input) -> List<Text> {
+fn warning_entries(input: SampleInput) -> List<Text> {
   redirects = input.redirects
   var lost = List<Text>(), conflicts = List<Text>(), hidden = List<Text>()
   for at, redirect in redirects {

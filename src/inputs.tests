@@ -108,7 +108,7 @@ fn complaints(place: Place, written: Str) -> Text {
 
 test "no address starts or ends with a character that can't be seen" (
   place: Place,
-  redirect: model.Redirect,
+  redirect: model.SampleRedirect,
 ) {
   url = if place == :to { redirect.target() } else { redirect.source() }
   for char in chars_where(cannot_be_seen) {

@@ -18,8 +18,8 @@ pub table Name | normal: Str | typed: Str | escaped: Str {
 }
 
 pub type Spelling = path | full | no_scheme | escaped | dotted | relative
-pub type Folders = List<Name> where it.size <= 2
-pub data Spot { origin: Origin, folders: Folders, name: Name?, spelling: Spelling }
+pub type FolderNames = List<Name> where it.size <= 2
+pub data Spot { origin: Origin, folders: FolderNames, name: Name?, spelling: Spelling }
 
 pub table Extra | text: Str {
   plain         | ""
@@ -31,10 +31,10 @@ pub table Extra | text: Str {
 }
 
 pub type Kind = exact | prefix_to_page | prefix_to_prefix
-pub data Redirect { kind: Kind, from: Spot, to: Spot, extra: Extra }
+pub data SampleRedirect { kind: Kind, from: Spot, to: Spot, extra: Extra }
 
 // All that the command is given.
-pub data Input { redirects: List<Redirect>, others: List<Spot>, live: List<Spot> }
+pub data SampleInput { redirects: List<SampleRedirect>, others: List<Spot>, live: List<Spot> }
 
 // ## What the addresses mean
 
@@ -46,11 +46,11 @@ pub fn Spot.folder(self) -> Text {
 
 pub fn Spot.url(self) -> Text { @folder() + (@name?.normal else "") }
 
-pub fn Redirect.source(self) -> Text {
+pub fn SampleRedirect.source(self) -> Text {
   if @kind == :exact { @from.url() } else { @from.folder() + "*" }
 }
 
-pub fn Redirect.target(self) -> Text {
+pub fn SampleRedirect.target(self) -> Text {
   url = if @kind == :prefix_to_prefix { @to.folder() + "*" } else { @to.url() }
   url + @extra.text
 }
@@ -58,9 +58,9 @@ pub fn Redirect.target(self) -> Text {
 fn Spot.at_home(self) -> Spot { Spot { ..self, origin: :home } }
 
 // Moves every address to one origin, where many more of them meet.
-pub fn Input.at_home(self) -> Input {
-  Input {
-    redirects: @redirects.map(each => Redirect {
+pub fn SampleInput.at_home(self) -> SampleInput {
+  SampleInput {
+    redirects: @redirects.map(each => SampleRedirect {
       ..each,
       from: each.from.at_home(),
       to: each.to.at_home(),
@@ -102,7 +102,7 @@ pub fn csv_row(from: Str, to: Str) -> Text {
   if to.has(',') { "{from},\"{to}\"\n" } else { "{from},{to}\n" }
 }
 
-pub fn Redirect.row(self) -> Text {
+pub fn SampleRedirect.row(self) -> Text {
   to = @to.written(@kind == :prefix_to_prefix, base: @from)
   csv_row(@from.written(@kind != :exact), to + @extra.text)
 }
@@ -114,7 +114,7 @@ pub fn list_file(spots: [Spot]) -> Text { spots.map(spot => spot.written(false))
 pub data Landing { address: Text, hops: Int }
 
 // Returns the position of the rule that applies.
-pub fn redirect_for(redirects: [Redirect], url: Str) -> Int? {
+pub fn redirect_for(redirects: [SampleRedirect], url: Str) -> Int? {
   if redirects.find_where(each => each.kind == :exact and each.source() == url) is some(at) {
     return at
   }
@@ -125,12 +125,17 @@ pub fn redirect_for(redirects: [Redirect], url: Str) -> Int? {
   redirects.find(longest)
 }
 
-pub fn Redirect.applied_to(self, url: Str) -> Text {
+pub fn SampleRedirect.applied_to(self, url: Str) -> Text {
   if @kind == :prefix_to_prefix { @to.folder() + url[@from.folder().size..] } else { @to.url() }
 }
 
 // Follows the redirects as a browser with a lot of patience would. Returns none for a loop.
-pub fn browse(redirects: [Redirect], start: Str, query: Str = "", fragment: Str = "") -> Landing? {
+pub fn browse(
+  redirects: [SampleRedirect],
+  start: Str,
+  query: Str = "",
+  fragment: Str = "",
+) -> Landing? {
   var url: Text = start, carried_query: Text = query, carried_fragment: Text = fragment
   for hops in 0..200 {
     at = redirect_for(redirects, url)

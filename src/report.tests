@@ -1,20 +1,20 @@
 import ./command_model
 import ./flatten
 import ./inputs
-import ./model { Folders, Kind, Name, Origin, Spot }
+import ./model { FolderNames, Kind, Name, Origin, Spot }
 
 const home: Page = ["https://a.test", ""]
 
 fn rule_from(row: Str) -> Rule { inputs.read_rules("from,to\n{row}", home)[0] }
 
-test "a rule that's copied from the report is the same rule" (redirect: model.Redirect) {
+test "a rule that's copied from the report is the same rule" (redirect: model.SampleRedirect) {
   rule = rule_from(redirect.row())
   quoted = Writer { home, by_line: Map() }.rule(rule)
   (from, some(to)) = quoted.trim_prefix("  line 2: ").cut_text(" -> ") else panic("it has an arrow")
   expect rule_from(model.csv_row(from, to)) == rule
 }
 
-fn spot(folders: Folders, name: Name? = none, origin: Origin = :home) -> Spot {
+fn spot(folders: FolderNames, name: Name? = none, origin: Origin = :home) -> Spot {
   Spot { origin, folders, name, spelling: :full }
 }
 
@@ -39,11 +39,12 @@ const pieces: List<Piece> = [
   :other(spot([:accent])),
 ]
 
-fn map_of(chosen: [Piece]) -> model.Input {
-  var map = model.Input { redirects: [], others: [], live: [] }
+fn map_of(chosen: [Piece]) -> model.SampleInput {
+  var map = model.SampleInput { redirects: [], others: [], live: [] }
   for piece in chosen {
     match piece {
-      :rule(kind, from, to) => map.redirects.push(model.Redirect { kind, from, to, extra: :plain })
+      :rule(kind, from, to) =>
+        map.redirects.push(model.SampleRedirect { kind, from, to, extra: :plain })
       :live(page) => map.live.push(page)
       :other(page) => map.others.push(page)
     }

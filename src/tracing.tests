@@ -44,7 +44,7 @@ test "a chain that has met a fixed target goes to its end" {
   expect target_in(route, "go/y") == "/x"
 }
 
-test "addresses are sent where the model sends them" (generated: model.Input) {
+test "addresses are sent where the model sends them" (generated: model.SampleInput) {
   redirects = whole_model.without_loops(each(generated, generated.at_home())).redirects
   all = rules_of(redirects.map(redirect => "{redirect.source()} {redirect.target()}"))
   circles = whole_model.circular_rules(redirects)

@@ -8,7 +8,7 @@ fn rows_of(lines: [Text], others: [Text] = []) -> List<(Text, Text)>? {
   map.redirects().map(row => (page_text(row.from), row.to.text()))
 }
 
-fn rows_for(input: model.Input) -> List<(Text, Text)>? {
+fn rows_for(input: model.SampleInput) -> List<(Text, Text)>? {
   lines = input.redirects.map(redirect => "{redirect.source()} {redirect.target()}")
   rows_of(lines, input.others.map(spot => spot.url()))
 }
@@ -29,7 +29,7 @@ test "there's no map if only addresses that nobody listed loop" {
   expect rows_of(["/a/ /", each("/a/* /a/*", "/a/* /a/b/*", "/a/* /a/b")]) is none
 }
 
-test "the rows are the model's" (generated: model.Input) {
+test "the rows are the model's" (generated: model.SampleInput) {
   given = each(generated, generated.at_home())
   expect (rows_for(given) is none) == whole_model.has_loop(given.redirects)
   input = whole_model.without_loops(given)
@@ -49,7 +49,7 @@ fn visit(rows: [(Text, Text)], start: Str) -> model.Landing {
   panic("the map has a loop")
 }
 
-test "under the map alone, visitors end where the rules took them" (generated: model.Input) {
+test "under the map alone, visitors end where the rules took them" (generated: model.SampleInput) {
   input = whole_model.without_loops(each(generated, generated.at_home()))
   rows = rows_for(input) else panic("there's no loop")
   is_circular = not whole_model.circular_rules(input.redirects).is_empty()

@@ -1,13 +1,13 @@
 // A slow, plain version of --whole, on text. It calls none of the program's code.
-import ./model { Input, Redirect, browse, redirect_for }
+import ./model { SampleInput, SampleRedirect, browse, redirect_for }
 
-fn leads_to(rule: Redirect, other: Redirect) -> Bool {
+fn leads_to(rule: SampleRedirect, other: SampleRedirect) -> Bool {
   (target, source) = (rule.to.folder(), other.from.folder())
   target.starts_with(source) or source.starts_with(target)
 }
 
 // Returns the positions of the circular rules.
-pub fn circular_rules(redirects: [Redirect]) -> List<Int> {
+pub fn circular_rules(redirects: [SampleRedirect]) -> List<Int> {
   var keepers = List<Int>()
   for at, rule in redirects {
     is_in_force = redirects.find_where(each => each.source() == rule.source()) == at
@@ -27,16 +27,16 @@ pub fn circular_rules(redirects: [Redirect]) -> List<Int> {
 }
 
 // Most generated maps have a loop. This leaves out each rule that would make one.
-pub fn without_loops(input: Input) -> Input {
-  var kept = List<Redirect>()
+pub fn without_loops(input: SampleInput) -> SampleInput {
+  var kept = List<SampleRedirect>()
   for redirect in input.redirects {
     if not has_loop(kept + [redirect]) { kept.push(redirect) }
   }
 
-  Input { ..input, redirects: kept }
+  SampleInput { ..input, redirects: kept }
 }
 
-pub fn has_loop(redirects: [Redirect]) -> Bool {
+pub fn has_loop(redirects: [SampleRedirect]) -> Bool {
   redirects.any(redirect => browse(redirects, redirect.source()) is none)
 }
 
@@ -44,7 +44,7 @@ pub fn has_loop(redirects: [Redirect]) -> Bool {
 pub data Trip { address: Text, pages: List<Text> }
 
 // Sends an address that isn't listed, a hop at a time.
-pub fn send(redirects: [Redirect], circular: [Int], start: Str) -> Trip {
+pub fn send(redirects: [SampleRedirect], circular: [Int], start: Str) -> Trip {
   var url: Text = start, query = "", fragment = "", pages: List<Text> = [start]
   var shortest_rest = Int.max_value(), circular_cuts = 0, goes_to_end = false
   while redirect_for(redirects, url) is some(at) {
@@ -76,7 +76,7 @@ pub fn addresses_in(folder: Str, depth: Int) -> List<Text> {
 }
 
 // Returns the printed map's rows, in order. The input can't have a loop.
-pub fn rows_for(input: Input) -> List<(Text, Text)> {
+pub fn rows_for(input: SampleInput) -> List<(Text, Text)> {
   redirects = input.redirects
   circular = circular_rules(redirects)
   named: List<Text> = redirects.map(redirect => redirect.source().trim_suffix("*"))

@@ -8,7 +8,12 @@ import ../whole_model
 type PerFile = Int where 1 <= it <= 20
 
 // Spreads the old addresses over as many --old files as it takes.
-fn run_on(input: model.Input, is_whole: Bool, as_paths: Bool, old_per_file: Int) -> CommandResult {
+fn run_on(
+  input: model.SampleInput,
+  is_whole: Bool,
+  as_paths: Bool,
+  old_per_file: Int,
+) -> CommandResult {
   write_file("rules", "from,to\n" + input.redirects.map(redirect => redirect.row()).join(""))
   write_file("live", model.list_file(input.live))
   var command = ""
@@ -24,7 +29,7 @@ fn run_on(input: model.Input, is_whole: Bool, as_paths: Bool, old_per_file: Int)
 }
 
 fn expect_as_in_model(
-  input: model.Input,
+  input: model.SampleInput,
   is_whole: Bool = false,
   as_paths: Bool = false,
   old_per_file: PerFile = 20,
@@ -39,20 +44,20 @@ fn expect_as_in_model(
 }
 
 test "all that's printed, and the exit code, are the model's" (
-  generated: model.Input,
+  generated: model.SampleInput,
   old_per_file: PerFile,
 ) with scenarios {
   expect_as_in_model(each(generated, generated.at_home()), old_per_file: old_per_file)
 }
 
-test "all that --whole prints, and the exit code, are the model's" (generated: model.Input)
+test "all that --whole prints, and the exit code, are the model's" (generated: model.SampleInput)
     with scenarios {
   given = each(generated, generated.at_home())
   expect_as_in_model(each(given, whole_model.without_loops(given)), is_whole: true)
 }
 
 test "all that --paths prints, and the exit code, are the model's" (
-  generated: model.Input,
+  generated: model.SampleInput,
   is_whole: Bool,
 ) with scenarios {
   input = each(generated, whole_model.without_loops(generated))
