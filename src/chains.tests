@@ -1,4 +1,4 @@
-import ./helpers { at, rules_of }
+import ./helpers { at, lines_of, rules_of }
 import ./model
 
 fn fate_of(lines: [Text], start: Str) -> Fate {
@@ -165,7 +165,7 @@ test "an address has the same fate after others as it has alone" (
 
 test "chains end where the model's do" (generated: model.SampleInput) {
   input = each(generated, generated.at_home())
-  all = rules_of(input.redirects.map(redirect => "{redirect.source()} {redirect.target()}"))
+  all = rules_of(lines_of(input.redirects))
   urls = input.others.map(start => start.url())
   for index, outcome in follow_all(all, urls.map(url => at(url).page)) {
     url = urls[index]

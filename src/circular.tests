@@ -1,4 +1,4 @@
-import ./helpers { rules_of }
+import ./helpers { lines_of, rules_of }
 import ./model
 import ./whole_model
 
@@ -22,6 +22,6 @@ test "only rules that are in force and keep the rest lead anywhere" {
 
 test "the circular rules are the model's" (generated: model.SampleInput) {
   redirects = each(generated, generated.at_home()).redirects
-  expect circular_lines(redirects.map(redirect => "{redirect.source()} {redirect.target()}"))
+  expect circular_lines(lines_of(redirects))
     == whole_model.circular_rules(redirects).map(at => at + 1)
 }

@@ -1,5 +1,6 @@
 // Builds rules from short text, without Python. A path's origin is the empty text.
 import ./address { Address }
+import ./model { SampleRedirect }
 import ./rules { Pattern, Rule, Rules }
 
 pub fn at(text: Str) -> Address {
@@ -24,4 +25,9 @@ pub fn rules_of(lines: [Text]) -> Rules {
   }
 
   all
+}
+
+// Writes a model's redirects as lines for `rules_of`.
+pub fn lines_of(redirects: [SampleRedirect]) -> List<Text> {
+  redirects.map(redirect => "{redirect.source()} {redirect.target()}")
 }

@@ -107,6 +107,10 @@ pub fn SampleRedirect.row(self) -> Text {
   csv_row(@from.written(@kind != :exact), to + @extra.text)
 }
 
+pub fn rules_file(redirects: [SampleRedirect]) -> Text {
+  "from,to\n" + redirects.map(redirect => redirect.row()).join("")
+}
+
 pub fn list_file(spots: [Spot]) -> Text { spots.map(spot => spot.written(false)).join("\n") }
 
 // ## What a browser does

@@ -7,6 +7,19 @@ const home: Page = ["https://a.test", ""]
 
 fn rule_from(row: Str) -> Rule { inputs.read_rules("from,to\n{row}", home)[0] }
 
+// Takes the text of each file.
+fn report_for(rules_file: Str, live: Str, others: Str = "") -> Report {
+  input = Input {
+    home,
+    written: inputs.read_rules(rules_file, home),
+    live: inputs.read_pages(live, home),
+    others: inputs.read_pages(others, home),
+  }
+
+  rules = Rules.of(input.written)
+  Report.new(input, rules, flatten.flatten(rules, input.others).outcomes, :listed)
+}
+
 test "a rule that's copied from the report is the same rule" (redirect: model.SampleRedirect) {
   rule = rule_from(redirect.row())
   quoted = Writer { home, by_line: Map() }.rule(rule)
@@ -62,18 +75,11 @@ fn choices(from: [Piece], count: Int) -> List<List<Piece>> {
 test "the report is the model's for every map of up to four pieces" {
   for chosen in choices(pieces, 4) {
     map = map_of(chosen)
-    input = Input {
-      home,
-      written: inputs.read_rules(
-        "from,to\n" + map.redirects.map(each => each.row()).join(""),
-        home,
-      ),
-      live: inputs.read_pages(model.list_file(map.live), home),
-      others: inputs.read_pages(model.list_file(map.others), home),
-    }
-
-    rules = Rules.of(input.written)
-    report = Report.new(input, rules, flatten.flatten(rules, input.others).outcomes, :listed)
+    report = report_for(
+      model.rules_file(map.redirects),
+      model.list_file(map.live),
+      model.list_file(map.others),
+    )
     expected = command_model.printed_for(map)
     expect report.text() + "\n" == expected.stderr
     expect report.is_broken == (expected.exit_code == 1)
@@ -118,8 +124,6 @@ test "each other host is named once, in order, with what ends there" (
     }
   }
 
-  input = Input { home, written: inputs.read_rules(rows, home), live: [home], others: [] }
-  rules = Rules.of(input.written)
-  report = Report.new(input, rules, flatten.flatten(rules, []).outcomes, :listed)
+  report = report_for(rows, live: "/")
   expect report.closing.filter(line => line.starts_with("Not checked")) == expected
 }

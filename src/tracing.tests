@@ -1,5 +1,5 @@
 import ./circular
-import ./helpers { at, rules_of }
+import ./helpers { at, lines_of, rules_of }
 import ./model
 import ./whole_model
 
@@ -46,7 +46,7 @@ test "a chain that has met a fixed target goes to its end" {
 
 test "addresses are sent where the model sends them" (generated: model.SampleInput) {
   redirects = whole_model.without_loops(each(generated, generated.at_home())).redirects
-  all = rules_of(redirects.map(redirect => "{redirect.source()} {redirect.target()}"))
+  all = rules_of(lines_of(redirects))
   circles = whole_model.circular_rules(redirects)
   for redirect in redirects.filter(redirect => redirect.kind != :exact) {
     route = route_of(all, redirect.source())

@@ -1,4 +1,4 @@
-import ./helpers { at, rules_of }
+import ./helpers { at, lines_of, rules_of }
 import ./model
 import ./whole_model
 
@@ -9,8 +9,7 @@ fn rows_of(lines: [Text], others: [Text] = []) -> List<(Text, Text)>? {
 }
 
 fn rows_for(input: model.SampleInput) -> List<(Text, Text)>? {
-  lines = input.redirects.map(redirect => "{redirect.source()} {redirect.target()}")
-  rows_of(lines, input.others.map(spot => spot.url()))
+  rows_of(lines_of(input.redirects), input.others.map(spot => spot.url()))
 }
 
 test "a prefix row is printed unless the one around it does the same" {

@@ -14,7 +14,7 @@ fn run_on(
   as_paths: Bool,
   old_per_file: Int,
 ) -> CommandResult {
-  write_file("rules", "from,to\n" + input.redirects.map(redirect => redirect.row()).join(""))
+  write_file("rules", model.rules_file(input.redirects))
   write_file("live", model.list_file(input.live))
   var command = ""
   if as_paths { command.add("--paths ") }
