@@ -1,13 +1,7 @@
 #!/bin/sh
 # Runs the built program, $PROGRAM, on maps with very many folders. Each run takes a few seconds.
 set -eu
-
-# Takes the exit code that's expected.
-flatten() {
-  code=0
-  timeout 60 "$PROGRAM" --site https://a.test rules live > redirects 2> report || code=$?
-  test "$code" = "$1" || { echo "expected exit code $1, but got $code (124 is a timeout)"; exit 1; }
-}
+. "$(dirname "$0")/flatten.sh"
 
 echo "10,000 prefix rules and 100,000 live pages, which are all in the even folders"
 { echo from,to; seq 0 9999 | awk '{ print "/old/" $1 "/*,/new/" $1 "/*" }'; } > rules

@@ -1,13 +1,7 @@
 #!/bin/sh
 # Runs the built program, $PROGRAM, on large maps, and compares all of its redirects.
 set -eu
-
-# Takes the exit code that's expected.
-flatten() {
-  code=0
-  "$PROGRAM" --site https://a.test rules live > redirects 2> report || code=$?
-  test "$code" = "$1" || { echo "expected exit code $1, but got $code"; tail report; exit 1; }
-}
+. "$(dirname "$0")/flatten.sh"
 
 # Prints a header, and then the given row for each number below 20,000, which awk calls $1.
 rows() {
@@ -26,9 +20,11 @@ flatten 0
 } | sed 's|@|https://a.test|g' | cmp - redirects
 
 echo "The same with --paths"
-"$PROGRAM" --site https://a.test --paths rules live > paths 2> paths_report
-sed 's|https://a.test||g' redirects | cmp - paths
-cmp report paths_report
+mv redirects full_redirects
+mv report full_report
+flatten 0 --paths
+sed 's|https://a.test||g' full_redirects | cmp - redirects
+cmp full_report report
 
 echo "One long chain"
 rows '"/" $1 ",/" ($1 + 1)' > rules

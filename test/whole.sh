@@ -1,12 +1,14 @@
 #!/bin/sh
 # Runs the built program, $PROGRAM, with --whole on large maps. Each run takes a few seconds.
 set -eu
+. "$(dirname "$0")/flatten.sh"
 
-# Takes the last line of the report that's expected. No page is live, and every chain leaves the site.
-flatten() {
-  : > live
-  timeout 60 "$PROGRAM" --site https://a.test --whole rules live > map 2> report \
-    || { echo "expected exit code 0, but got $? (124 is a timeout)"; tail -n 3 report; exit 1; }
+# No page is live, and every chain leaves the site.
+: > live
+
+# Takes the counts of rows that the report should end with.
+expect_whole_map() {
+  flatten 0 --whole
   test "$(tail -n 1 report)" = "whole map: $1" || { tail -n 1 report; exit 1; }
 }
 
@@ -21,7 +23,7 @@ echo "20,000 rules, half of them prefixes, under three rules for whole hosts"
   echo 'https://www.a.test/*,https://a.test/*'
   rows '"/old/" $1 "/*,https://b.test/new/" $1 "/*\n/page/" $1 ",/old/" $1 "/page"'
 } > rules
-flatten "40,000 exact rows, 40,003 prefix rows"
+expect_whole_map "40,000 exact rows, 40,003 prefix rows"
 origins="http://a.test http://www.a.test https://a.test https://www.a.test"
 {
   echo from,to
@@ -32,12 +34,14 @@ origins="http://a.test http://www.a.test https://a.test https://www.a.test"
     rows "\"$origin\""' "/old/" $1 "/*,https://b.test/new/" $1 "/*"'
   done | LC_ALL=C sort
   printf '%s/*,https://a.test/*\n' http://a.test http://www.a.test https://www.a.test
-} | cmp - map
+} | cmp - redirects
 
 echo "The same with --paths"
-timeout 60 "$PROGRAM" --site https://a.test --whole --paths rules live > paths 2> paths_report
-sed 's|^https://a.test/|/|' map | cmp - paths
-cmp report paths_report
+mv redirects full_redirects
+mv report full_report
+flatten 0 --whole --paths
+sed 's|^https://a.test/|/|' full_redirects | cmp - redirects
+cmp full_report report
 
 # Each of these has 100 million ways for one rule to meet another, and few of them give a row.
 echo "One long chain of prefixes, with 10,000 exact rules under the first"
@@ -46,7 +50,7 @@ echo "One long chain of prefixes, with 10,000 exact rules under the first"
   rows '"/" $1 "/*,/" ($1 + 1) "/*\n/0/" $1 "/page,https://b.test/"'
   echo '/10000/*,https://b.test/*'
 } > rules
-flatten "10,000 exact rows, 10,001 prefix rows"
+expect_whole_map "10,000 exact rows, 10,001 prefix rows"
 
 echo "10,000 prefixes that lead to 10,000 exact rules, which change nothing"
 {
@@ -54,11 +58,11 @@ echo "10,000 prefixes that lead to 10,000 exact rules, which change nothing"
   rows '"/" $1 "/*,/to/*?from=" $1 "\n/to/" $1 ",https://b.test/" $1'
   echo '/to/*,https://b.test/*'
 } > rules
-flatten "0 exact rows, 10,001 prefix rows"
+expect_whole_map "0 exact rows, 10,001 prefix rows"
 
 echo "10,000 circular rules, which all lead to one another"
 { echo from,to; rows '"/" $1 "/*,/*"'; echo '/,https://b.test/'; } > rules
-flatten "10,001 exact rows, 10,000 prefix rows"
+expect_whole_map "10,001 exact rows, 10,000 prefix rows"
 test "$(grep -c '^circular: ' report)" = 10000
 
 echo "A chain of 10,000 cuts, none of which gives a row"
@@ -67,22 +71,22 @@ echo "A chain of 10,000 cuts, none of which gives a row"
   rows '"/" $1 "/*,https://b.test/\n/" $1 "/next/*,/" ($1 + 1) "/*"'
   echo '/10000/*,https://b.test/'
 } > rules
-flatten "0 exact rows, 10,001 prefix rows"
+expect_whole_map "0 exact rows, 10,001 prefix rows"
 
 echo "A chain of 131,072 hops from 18 rules"
 {
   printf 'from,to\n/0/*,/*\n/,https://b.test/\n'
   seq 1 16 | awk '{ print "/" $1 "/*,/" ($1 - 1) "/" ($1 - 1) "/*" }'
 } > rules
-flatten "18 exact rows, 17 prefix rows"
+expect_whole_map "18 exact rows, 17 prefix rows"
 
 echo "A rule that's 2,000 folders deep"
 {
   printf 'from,to\nhttp://a.test/*,https://a.test/*\n'
   echo "$(printf '/en%.0s' $(seq 2000))/*,https://b.test/*"
 } > rules
-flatten "0 exact rows, 3 prefix rows"
+expect_whole_map "0 exact rows, 3 prefix rows"
 
 echo "250 rules that are each 500 folders deep"
 { echo from,to; seq -f "/%g$(printf '/en%.0s' $(seq 500))/*,https://b.test/*" 250; } > rules
-flatten "0 exact rows, 250 prefix rows"
+expect_whole_map "0 exact rows, 250 prefix rows"
