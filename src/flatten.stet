@@ -3,7 +3,7 @@ import csv
 import ./address { Address, Page, page_text, shortened, url_of }
 import ./browser { Hops, is_endless }
 import ./chains { Outcome, is_fate, is_shortcut }
-import ./rules { Rules, rule_for }
+import ./rules { Rules, own_address_of, rule_for }
 
 pub data Redirect { from: Page, to: Address }
 
@@ -59,9 +59,7 @@ pub fn flatten(rules: Rules, others: [Page]) -> Flattened {
 }
 
 pub spec fn is_listed(rules: Rules, others: [Page], page: Page) -> Bool {
-  others.has(page) or any pattern, _ in rules.by_pattern {
-    page == if pattern.is_prefix { pattern.page + [""] } else { pattern.page }
-  }
+  others.has(page) or any pattern, _ in rules.by_pattern { page == own_address_of(pattern) }
 }
 
 fn old_pages(rules: Rules, others: [Page]) -> List<Page> {

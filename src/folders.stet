@@ -1,6 +1,6 @@
 // Finds which folders are in use. A folder is an origin and whole segments, as a prefix is.
 import ./address { Page }
-import ./rules { Rules }
+import ./rules { Rules, own_address_of }
 
 // So /news/ is inside the folder /news/, and /news and /newsletter/1 aren't.
 pub spec fn is_inside(page: [Text], folder: [Text]) -> Bool {
@@ -19,9 +19,8 @@ pub fn child(folder: Page, name: Text) -> Page { folder + [name] }
 // **A folder is in use if a live page, or any rule's `from`, is inside it at any depth.**
 pub spec fn is_in_use(live: [Page], rules: Rules, folder: [Text]) -> Bool {
   opaque
-  (any page in live { is_inside(page, folder) }) or any pattern, _ in rules.by_pattern {
-    is_inside(if pattern.is_prefix { pattern.page + [""] } else { pattern.page }, folder)
-  }
+  (any page in live { is_inside(page, folder) })
+    or any pattern, _ in rules.by_pattern { is_inside(own_address_of(pattern), folder) }
 }
 
 // The live pages and each rule's own address. A set of all their folders would take memory that
@@ -36,9 +35,7 @@ pub spec fn Folders.has_page_in(self, folder: [Text]) -> Bool {
 
 pub fn Folders.new(live: [Page], rules: Rules) -> Folders {
   claim every folder: Page { result.has_page_in(folder) == is_in_use(live, rules, folder) }
-  claim every pattern, _ in rules.by_pattern {
-    result.pages.has(if pattern.is_prefix { pattern.page + [""] } else { pattern.page })
-  }
+  claim every pattern, _ in rules.by_pattern { result.pages.has(own_address_of(pattern)) }
 
   var pages = live + rules.by_pattern.map((pattern, _) => pattern.own_address())
   pages.sort()

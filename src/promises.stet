@@ -5,7 +5,7 @@ import ./browser { Hops, Visit, ends_at, landing, next_page, step }
 import ./findings { is_own_host, is_stand_in }
 import ./folders { folder_of, is_in_use }
 import ./inputs { Input }
-import ./rules { Pattern, Rules, rule_for }
+import ./rules { Pattern, Rules, own_address_of, rule_for }
 import ./survey {
   Finding, are_the_findings, ends_in_unused_folder, is_broken, is_dead_page, is_implied,
   is_stranded,
@@ -55,7 +55,7 @@ pub proof fn nothing_is_hushed(input: Input, rules: Rules, page: Page, end: Page
   claim is_broken(input, rules)
 
   prove every pattern, _ in rules.by_pattern {
-    if pattern.is_prefix and page == pattern.page + [""] { is_broken(input, rules) }
+    if pattern.is_prefix and page == own_address_of(pattern) { is_broken(input, rules) }
   } by {
     prove every hops: Hops {
       if lands_at(rules, page, hops.count, end) { has_company(rules, pattern.page, end) }

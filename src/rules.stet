@@ -5,7 +5,13 @@ import ./address { Address, Page }
 pub data Pattern { page: Page, is_prefix: Bool }
 
 // The address that a pattern names. For /blog/*, that's /blog/.
+pub spec fn own_address_of(pattern: Pattern) -> [Text] {
+  if pattern.is_prefix { pattern.page + [""] } else { pattern.page }
+}
+
 pub fn Pattern.own_address(self) -> Page {
+  claim result == own_address_of(self)
+
   if @is_prefix { @page + [""] } else { @page }
 }
 

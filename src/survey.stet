@@ -8,7 +8,7 @@ import ./findings {
 import ./flatten { is_listed }
 import ./folders { Folders, folder_of, is_in_use }
 import ./inputs { Input }
-import ./rules { Pattern, Rule, Rules, rule_for }
+import ./rules { Pattern, Rule, Rules, own_address_of, rule_for }
 
 pub type Finding =
   | loops(found: Frozen<Loop>, caught: List<Page>)
@@ -41,7 +41,7 @@ pub spec fn is_stranded(input: Input, rules: Rules, page: Page, end: Page) -> Bo
 // have been a page.
 pub spec fn is_implied(input: Input, rules: Rules, page: Page) -> Bool {
   opaque
-  (any pattern, _ in rules.by_pattern { pattern.is_prefix and page == pattern.page + [""] })
+  (any pattern, _ in rules.by_pattern { pattern.is_prefix and page == own_address_of(pattern) })
     and not rules.by_pattern.has(Pattern { page, is_prefix: false })
     and not input.others.has(page)
 }

@@ -7,7 +7,7 @@ import ./browser { next_page }
 import ./chains
 import ./folders { Folders, child }
 import ./routes { Route, staying_in }
-import ./rules { Pattern, Rule, Rules, redirected, rule_for }
+import ./rules { Pattern, Rule, Rules, own_address_of, redirected, rule_for }
 import ./trips { Segments, is_sent, is_sent_or_stays, visit_to }
 
 part proofs/tracing
@@ -24,9 +24,7 @@ pub type Tracer {
   sources: Folders,          // Each rule's own address.
   ends: Map<Page, Address>,  // Where the chain ends from each target that's one page.
 }
-  claim every pattern, _ in @rules.by_pattern {
-    @sources.pages.has(if pattern.is_prefix { pattern.page + [""] } else { pattern.page })
-  }
+  claim every pattern, _ in @rules.by_pattern { @sources.pages.has(own_address_of(pattern)) }
 
   claim every page, end in @ends { is_sent_or_stays(@rules, false, page, visit_to(end)) }
 

@@ -39,7 +39,7 @@ proof fn keeps_company(rules: Rules, folder: [Text], hops: Int, end: [Text]) {
 
 // Each kind of company is a dead end of its own.
 proof fn company_breaks(input: Input, rules: Rules, prefix: Pattern, page: Page, end: Page) {
-  require rules.by_pattern.has(prefix), prefix.is_prefix, page == prefix.page + [""]
+  require rules.by_pattern.has(prefix), prefix.is_prefix, page == own_address_of(prefix)
   require is_stranded(input, rules, page, end), not is_in_use(input.live, rules, folder_of(end))
   require has_company(rules, prefix.page, end)
   claim is_broken(input, rules)

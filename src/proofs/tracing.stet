@@ -46,7 +46,7 @@ spec fn stands_for(all: Rules, folder: [Text], source: Page, rest: [Text]) -> Bo
 proof fn inner_rule_has_source(all: Rules, folder: [Text], sources: [Page], rest: [Text]) {
   require rest.size > 0, has_inner_rule(all, folder, rest)
   require every pattern, _ in all.by_pattern {
-    own = if pattern.is_prefix { pattern.page + [""] } else { pattern.page }
+    own = own_address_of(pattern)
     if folders.is_inside(own, folder) { sources.has(own) }
   }
 
