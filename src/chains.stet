@@ -87,6 +87,10 @@ pub spec fn is_fate(rules: Rules, page: [Text], fate: Fate) -> Bool {
   }
 }
 
+pub spec fn are_true_outcomes(rules: Rules, outcomes: [Outcome]) -> Bool {
+  every outcome in outcomes { is_fate(rules, outcome.page, outcome.fate) }
+}
+
 // A page has just one fate: it loops, or it ends at one page.
 pub proof fn fate_is_sure(rules: Rules, page: [Text], fate: Fate) {
   require is_fate(rules, page, fate)
@@ -110,12 +114,24 @@ pub proof fn fate_is_sure(rules: Rules, page: [Text], fate: Fate) {
   }
 }
 
+// So each outcome says whether its page loops, and where it ends.
+pub proof fn outcomes_are_sure(rules: Rules, outcomes: [Outcome]) {
+  require are_true_outcomes(rules, outcomes)
+  claim every outcome in outcomes {
+    is_endless(rules, outcome.page) == (outcome.fate is :loops(_)) and every end: Page {
+      ends_at(rules, outcome.page, end) == (outcome.fate is :ends(target, _) and target.page == end)
+    }
+  } by {
+    fate_is_sure(rules, outcome.page, outcome.fate)
+  }
+}
+
 // A chain that merges with an earlier one is only followed to a page that was recorded.
 pub fn follow_all(rules: Rules, pages: [Page]) -> List<Outcome> {
   // **Following a chain always finishes,** though there's no limit on hops.
   claim terminates
   claim result.size == pages.size and every at, page in pages { result[at].page == page }
-  claim every outcome in result { is_fate(rules, outcome.page, outcome.fate) }
+  claim are_true_outcomes(rules, result)
 
   var outcomes = List<Outcome>(), known = Map<Page, Fate>(), growing = GrowingLoops.new(rules)
   for page in pages {

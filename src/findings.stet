@@ -1,7 +1,7 @@
 // Finds what's wrong with a redirect map.
 import ./address { Address, Page, host_of }
 import ./browser { ends_at }
-import ./chains { Loop, Outcome, is_fate }
+import ./chains { Loop, Outcome, are_true_outcomes }
 import ./rules { Rule, Rules, redirected, rule_for }
 
 // Returns the addresses that each loop catches.
@@ -97,7 +97,7 @@ pub spec fn has_no_one_end(rules: Rules, stand_in: [Text]) -> Bool {
 // Follows the stand-ins, so that an exact rule for a prefix's own address can't hide a loop, or
 // a missing page or folder that they all end at.
 pub fn unlisted_outcomes(rules: Rules) -> List<Outcome> {
-  claim every outcome in result { is_fate(rules, outcome.page, outcome.fate) }
+  claim are_true_outcomes(rules, result)
   claim every page: Page {
     result.any(outcome => outcome.page == page) == is_stand_in(rules, page)
   }
@@ -117,18 +117,12 @@ pub fn unlisted_outcomes(rules: Rules) -> List<Outcome> {
 
 // Leaves out the stand-ins that end in a folder, and not at one page.
 pub fn with_one_end(rules: Rules, unlisted: [Outcome]) -> List<Outcome> {
-  proved require every outcome in unlisted { is_fate(rules, outcome.page, outcome.fate) }
+  proved require are_true_outcomes(rules, unlisted)
   claim every outcome: Outcome {
     result.has(outcome) == (unlisted.has(outcome) and not has_no_one_end(rules, outcome.page))
   }
 
-  prove every outcome in unlisted {
-    has_no_one_end(rules, outcome.page)
-      == (outcome.fate is :ends(target, _) and target.page.last() == "*")
-  } by {
-    chains.fate_is_sure(rules, outcome.page, outcome.fate)
-  }
-
+  proof chains.outcomes_are_sure(rules, unlisted)
   unlisted.filter(outcome => not (outcome.fate is :ends(target, _) and target.page.last() == "*"))
 }
 

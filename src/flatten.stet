@@ -2,7 +2,7 @@
 import csv
 import ./address { Address, Page, page_text, shortened, url_of }
 import ./browser { Hops, is_endless }
-import ./chains { Outcome, is_fate, is_shortcut }
+import ./chains { Outcome, are_true_outcomes, is_shortcut }
 import ./rules { Rules, own_address_of, rule_for }
 
 pub data Redirect { from: Page, to: Address }
@@ -12,7 +12,7 @@ pub data Flattened { outcomes: List<Outcome>, redirects: List<Redirect> }
 // Flattens the address that each rule names, and then the others.
 pub fn flatten(rules: Rules, others: [Page]) -> Flattened {
   claim terminates
-  claim every outcome in result.outcomes { is_fate(rules, outcome.page, outcome.fate) }
+  claim are_true_outcomes(rules, result.outcomes)
 
   // **A flattened redirect ends at exactly the address that the original chain reached.**
   claim every redirect in result.redirects {

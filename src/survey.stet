@@ -1,7 +1,7 @@
 // Gathers all the findings in one list, and says what each of them means of the user's input.
 import ./address { Page, host_of }
 import ./browser { ends_at, is_endless }
-import ./chains { Loop, Outcome, is_fate, is_to_blame }
+import ./chains { Loop, Outcome, are_true_outcomes, is_to_blame }
 import ./findings {
   Hidden, Overruled, Site, has_no_one_end, is_overruled, is_own_host, is_stand_in,
 }
@@ -172,14 +172,14 @@ pub proof fn findings_show_breaks(input: Input, rules: Rules, all: [Finding]) {
 
 // `outcomes` has the fate of each listed address.
 pub spec fn are_the_outcomes(input: Input, rules: Rules, outcomes: [Outcome]) -> Bool {
-  (every outcome in outcomes { is_fate(rules, outcome.page, outcome.fate) }) and every page: Page {
+  are_true_outcomes(rules, outcomes) and every page: Page {
     outcomes.any(outcome => outcome.page == page) == is_listed(rules, input.others, page)
   }
 }
 
 // `outcomes` has the fate of each stand-in.
 pub spec fn are_the_unlisted(rules: Rules, outcomes: [Outcome]) -> Bool {
-  (every outcome in outcomes { is_fate(rules, outcome.page, outcome.fate) }) and every page: Page {
+  are_true_outcomes(rules, outcomes) and every page: Page {
     outcomes.any(outcome => outcome.page == page) == is_stand_in(rules, page)
   }
 }
@@ -219,7 +219,7 @@ pub fn find_all(
 }
 
 spec fn are_checked(input: Input, rules: Rules, outcomes: [Outcome]) -> Bool {
-  (every outcome in outcomes { is_fate(rules, outcome.page, outcome.fate) }) and every page: Page {
+  are_true_outcomes(rules, outcomes) and every page: Page {
     outcomes.any(outcome => outcome.page == page) == is_checked(input, rules, page)
   }
 }
@@ -229,12 +229,7 @@ fn loops(input: Input, rules: Rules, outcomes: [Outcome]) -> List<Finding> {
   claim has_every_loop(input, rules, result)
   claim every finding in result { is_true(input, rules, finding) }
 
-  prove every outcome in outcomes {
-    is_endless(rules, outcome.page) == (outcome.fate is :loops(_))
-  } by {
-    chains.fate_is_sure(rules, outcome.page, outcome.fate)
-  }
-
+  proof chains.outcomes_are_sure(rules, outcomes)
   findings.loops(outcomes).map((found, caught) => Finding.loops(found, caught))
 }
 
@@ -261,14 +256,7 @@ fn missing_pages(input: Input, rules: Rules, site: Site, outcomes: [Outcome]) ->
   proved require is_the_site(input, rules, site), are_checked(input, rules, outcomes)
   claim are_the_missing(input, rules, result)
 
-  prove every outcome in outcomes {
-    every end: Page {
-      ends_at(rules, outcome.page, end) == (outcome.fate is :ends(target, _) and target.page == end)
-    }
-  } by {
-    chains.fate_is_sure(rules, outcome.page, outcome.fate)
-  }
-
+  proof chains.outcomes_are_sure(rules, outcomes)
   implied = implied_addresses(input, rules)
   findings.dead_ends(outcomes, site).map((end, stranded) => Missing {
     end,
@@ -319,14 +307,7 @@ fn dead_folders(
   claim has_every_dead_folder(input, rules, result)
   claim every finding in result { is_true(input, rules, finding) }
 
-  prove every outcome in unlisted {
-    every end: Page {
-      ends_at(rules, outcome.page, end) == (outcome.fate is :ends(target, _) and target.page == end)
-    }
-  } by {
-    chains.fate_is_sure(rules, outcome.page, outcome.fate)
-  }
-
+  proof chains.outcomes_are_sure(rules, unlisted)
   findings.dead_ends(unlisted, site).filter_map((end, stand_ins) => {
     if end.last() == "*" and not used.has(folder_of(end)) {
       some(Finding.dead_folder(end, stand_ins))
@@ -344,7 +325,7 @@ pub fn other_hosts(
   outcomes: [Outcome],
 ) -> Map<Text, Int> {
   proved require is_the_site(input, rules, site)
-  proved require every outcome in outcomes { is_fate(rules, outcome.page, outcome.fate) }
+  proved require are_true_outcomes(rules, outcomes)
   claim every outcome in outcomes {
     every end: Page {
       if ends_at(rules, outcome.page, end)
@@ -354,14 +335,7 @@ pub fn other_hosts(
     }
   }
 
-  prove every outcome in outcomes {
-    every end: Page {
-      ends_at(rules, outcome.page, end) == (outcome.fate is :ends(target, _) and target.page == end)
-    }
-  } by {
-    chains.fate_is_sure(rules, outcome.page, outcome.fate)
-  }
-
+  proof chains.outcomes_are_sure(rules, outcomes)
   var counts = Map<Text, Int>()
   for at, outcome in outcomes {
     invariant every done in outcomes[..at] {

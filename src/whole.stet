@@ -1,7 +1,7 @@
 // Makes a whole map, which can replace the rules.
 import ./address { Address, Page, page_text }
 import ./browser { is_endless, next_page }
-import ./chains { Outcome, is_fate }
+import ./chains { Outcome, are_true_outcomes, is_fate }
 import ./circular
 import ./findings { is_stand_in }
 import ./flatten { Redirect, is_listed }
@@ -53,7 +53,7 @@ pub spec fn is_the_map(rules: Rules, others: [Page], map: WholeMap) -> Bool {
 
 // Returns none if there's a loop, since a prefix row can't leave an address out.
 pub fn build(rules: Rules, listed: [Outcome]) -> WholeMap? {
-  proved require every outcome in listed { is_fate(rules, outcome.page, outcome.fate) }
+  proved require are_true_outcomes(rules, listed)
   proved require every pattern, _ in rules.by_pattern {
     pattern.is_prefix or any outcome in listed { outcome.page == pattern.page }
   }
@@ -80,15 +80,10 @@ pub fn build(rules: Rules, listed: [Outcome]) -> WholeMap? {
 }
 
 fn has_loop(rules: ProofOnly<Rules>, outcomes: [Outcome]) -> Bool {
-  proved require every outcome in outcomes { is_fate(rules, outcome.page, outcome.fate) }
+  proved require are_true_outcomes(rules, outcomes)
   claim result == any outcome in outcomes { is_endless(rules, outcome.page) }
 
-  prove every outcome in outcomes {
-    is_endless(rules, outcome.page) == (outcome.fate is :loops(_))
-  } by {
-    chains.fate_is_sure(rules, outcome.page, outcome.fate)
-  }
-
+  proof chains.outcomes_are_sure(rules, outcomes)
   outcomes.any(outcome => outcome.fate is :loops(_))
 }
 
