@@ -1,7 +1,6 @@
 // Finds what's wrong with a redirect map.
 import ./address { Address, Page, host_of }
-import ./browser { ends_at }
-import ./chains { Loop, Outcome, are_true_outcomes }
+import ./chains { Loop, Outcome }
 import ./rules { Rule, Rules, redirected, rule_for }
 
 // Returns the addresses that each loop catches.
@@ -81,49 +80,6 @@ pub fn dead_ends(outcomes: [Outcome], site: Site) -> Map<Page, List<Page>> {
   }
 
   stranded
-}
-
-// A page named * stands for the addresses under a prefix that nobody listed, since no input can
-// name one.
-pub spec fn is_stand_in(rules: Rules, page: [Text]) -> Bool {
-  any pattern, _ in rules.by_pattern { pattern.is_prefix and page == pattern.page + ["*"] }
-}
-
-// If the * is still there at the end, each address has its own end, in that folder.
-pub spec fn has_no_one_end(rules: Rules, stand_in: [Text]) -> Bool {
-  any end: Page { ends_at(rules, stand_in, end) and end.last() == "*" }
-}
-
-// Follows the stand-ins, so that an exact rule for a prefix's own address can't hide a loop, or
-// a missing page or folder that they all end at.
-pub fn unlisted_outcomes(rules: Rules) -> List<Outcome> {
-  claim are_true_outcomes(rules, result)
-  claim every page: Page {
-    result.any(outcome => outcome.page == page) == is_stand_in(rules, page)
-  }
-
-  claim every pattern, _ in rules.by_pattern {
-    if pattern.is_prefix {
-      any outcome in result { outcome.page == pattern.page + ["*"] }
-    }
-  }
-
-  stand_ins = rules.by_pattern.filter_map((pattern, _) => {
-    if pattern.is_prefix { some(pattern.page + ["*"]) } else { none }
-  })
-
-  chains.follow_all(rules, stand_ins)
-}
-
-// Leaves out the stand-ins that end in a folder, and not at one page.
-pub fn with_one_end(rules: Rules, unlisted: [Outcome]) -> List<Outcome> {
-  proved require are_true_outcomes(rules, unlisted)
-  claim every outcome: Outcome {
-    result.has(outcome) == (unlisted.has(outcome) and not has_no_one_end(rules, outcome.page))
-  }
-
-  proof chains.outcomes_are_sure(rules, unlisted)
-  unlisted.filter(outcome => not (outcome.fate is :ends(target, _) and target.page.last() == "*"))
 }
 
 pub fn query_losers(rules: Rules) -> List<Rule> {

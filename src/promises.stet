@@ -2,10 +2,11 @@
 // in survey.stet.
 import ./address { Page, host_of }
 import ./browser { Hops, Visit, ends_at, landing, next_page, step }
-import ./findings { is_own_host, is_stand_in }
+import ./findings { is_own_host }
 import ./folders { folder_of, is_in_use }
 import ./inputs { Input }
 import ./rules { Pattern, Rules, own_address_of, rule_for }
+import ./stand_ins { is_stand_in, names_no_stand_in, stand_in_for, stands_for_folder }
 import ./survey {
   Finding, are_the_findings, ends_in_unused_folder, is_broken, is_dead_page, is_implied,
   is_stranded,
@@ -40,17 +41,10 @@ pub proof fn index_is_optional(input: Input, rules: Rules, all: [Finding], end: 
   claim not any finding in all { finding is :dead_end(named, _) and named == end }
 }
 
-// No input can name a page * itself.
-pub spec fn has_no_star(rules: Rules) -> Bool {
-  every pattern, rule in rules.by_pattern {
-    pattern.page.last() != "*" and rule.to.page.last() != "*"
-  }
-}
-
 // **A map never passes if an address ends at a missing page in a folder that isn't in use,** though
 // that page may have no entry of its own.
 pub proof fn nothing_is_hushed(input: Input, rules: Rules, page: Page, end: Page) {
-  require has_no_star(rules)
+  require names_no_stand_in(rules)
   require is_stranded(input, rules, page, end), not is_in_use(input.live, rules, folder_of(end))
   claim is_broken(input, rules)
 

@@ -5,6 +5,7 @@ import ./findings { Site }
 import ./flatten { Redirect }
 import ./inputs { Input }
 import ./rules { Rule, Rules }
+import ./stand_ins { are_stand_in_outcomes, follow_stand_ins }
 import ./survey { Finding, are_the_findings, are_the_outcomes, ends_elsewhere }
 import ./whole { WholeMap }
 
@@ -111,8 +112,8 @@ pub fn Report.new(input: Input, rules: Rules, listed: [Outcome], output: Output)
   claim result.is_broken == survey.is_broken(input, rules)
 
   site = Site.new(input.home, input.live, rules)
-  unlisted = findings.unlisted_outcomes(rules)
-  found = survey.find_all(input, rules, site, listed, unlisted)
+  stand_ins = follow_stand_ins(rules)
+  found = survey.find_all(input, rules, site, listed, stand_ins)
   loops = found.count(finding => finding is :loops(_, _))
   dead_ends = found.count(finding => finding is :dead_end(_, _) | :dead_folder(_, _))
   proof survey.findings_show_breaks(input, rules, found)
@@ -121,7 +122,7 @@ pub fn Report.new(input: Input, rules: Rules, listed: [Outcome], output: Output)
   entries = found.map(finding => writer.entry(finding))
   closing = writer.circular_warnings(output)
     + [summary(listed, loops, dead_ends)]
-    + not_checked(proof_only(input), proof_only(rules), site, listed, unlisted)
+    + not_checked(proof_only(input), proof_only(rules), site, listed, stand_ins)
     + output_notes(rules, output)
   Report { findings: found, entries, closing, is_broken: loops + dead_ends > 0 }
 }
@@ -152,14 +153,14 @@ fn not_checked(
   rules: ProofOnly<Rules>,
   site: Site,
   listed: [Outcome],
-  unlisted: [Outcome],
+  stand_ins: [Outcome],
 ) -> List<Text> {
   proved require survey.is_the_site(input, rules, site), are_the_outcomes(input, rules, listed)
-  proved require survey.are_the_unlisted(rules, unlisted)
+  proved require are_stand_in_outcomes(rules, stand_ins)
   claim names_other_hosts(input, rules, result)
 
   by_address = survey.other_hosts(input, rules, site, listed)
-  by_prefix = survey.other_hosts(input, rules, site, unlisted)
+  by_prefix = survey.other_hosts(input, rules, site, stand_ins)
   hosts = Set.of(by_address.keys() + by_prefix.keys()).keys().sorted()
   prove every name, _ in by_address { hosts.has(name) }
   prove every name, _ in by_prefix { hosts.has(name) }

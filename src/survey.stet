@@ -2,13 +2,15 @@
 import ./address { Page, host_of }
 import ./browser { ends_at, is_endless }
 import ./chains { Loop, Outcome, are_true_outcomes, is_to_blame }
-import ./findings {
-  Hidden, Overruled, Site, has_no_one_end, is_overruled, is_own_host, is_stand_in,
-}
+import ./findings { Hidden, Overruled, Site, is_overruled, is_own_host }
 import ./flatten { is_listed }
 import ./folders { Folders, folder_of, is_in_use }
 import ./inputs { Input }
 import ./rules { Pattern, Rule, Rules, own_address_of, rule_for }
+import ./stand_ins {
+  are_stand_in_outcomes, ends_in_folder, is_folder, is_stand_in, stands_for_folder,
+  without_folder_ends,
+}
 
 pub type Finding =
   | loops(found: Frozen<Loop>, caught: List<Page>)
@@ -23,7 +25,7 @@ pub type Finding =
 pub spec fn is_checked(input: Input, rules: Rules, page: Page) -> Bool {
   opaque
   is_listed(rules, input.others, page)
-    or (is_stand_in(rules, page) and not has_no_one_end(rules, page))
+    or (is_stand_in(rules, page) and not ends_in_folder(rules, page))
 }
 
 pub spec fn is_caught(input: Input, rules: Rules, page: Page) -> Bool {
@@ -62,7 +64,7 @@ pub spec fn lacks_index(input: Input, rules: Rules, end: Page) -> Bool {
 pub spec fn ends_in_unused_folder(input: Input, rules: Rules, stand_in: Page, end: Page) -> Bool {
   is_stand_in(rules, stand_in)
     and ends_at(rules, stand_in, end)
-    and end.last() == "*"
+    and stands_for_folder(end)
     and is_own_host(input.home, input.live, rules, host_of(end))
     and not is_in_use(input.live, rules, folder_of(end))
 }
@@ -177,13 +179,6 @@ pub spec fn are_the_outcomes(input: Input, rules: Rules, outcomes: [Outcome]) ->
   }
 }
 
-// `outcomes` has the fate of each stand-in.
-pub spec fn are_the_unlisted(rules: Rules, outcomes: [Outcome]) -> Bool {
-  are_true_outcomes(rules, outcomes) and every page: Page {
-    outcomes.any(outcome => outcome.page == page) == is_stand_in(rules, page)
-  }
-}
-
 pub spec fn is_the_site(input: Input, rules: Rules, site: Site) -> Bool {
   every page: Page {
     site.live.has(page) == input.live.has(page)
@@ -202,18 +197,18 @@ pub fn find_all(
   rules: Rules,
   site: Site,
   listed: [Outcome],
-  unlisted: [Outcome],
+  stand_ins: [Outcome],
 ) -> List<Finding> {
   proved require is_the_site(input, rules, site), are_the_outcomes(input, rules, listed)
-  proved require are_the_unlisted(rules, unlisted)
+  proved require are_stand_in_outcomes(rules, stand_ins)
   claim are_the_findings(input, rules, result)
 
   used = Folders.new(input.live, rules)
-  outcomes = listed + findings.with_one_end(rules, unlisted)
+  outcomes = listed + without_folder_ends(proof_only(rules), stand_ins)
   missing = missing_pages(input, rules, site, outcomes)
   loops(input, rules, outcomes)
     + dead_ends(input, rules, missing)
-    + dead_folders(input, rules, site, used, unlisted)
+    + dead_folders(input, rules, site, used, stand_ins)
     + missing_indexes(input, rules, used, missing)
     + warnings(input, rules, site)
 }
@@ -300,17 +295,17 @@ fn dead_folders(
   rules: Rules,
   site: Site,
   used: Folders,
-  unlisted: [Outcome],
+  stand_ins: [Outcome],
 ) -> List<Finding> {
   proved require is_the_site(input, rules, site), are_the_folders(input, rules, used)
-  proved require are_the_unlisted(rules, unlisted)
+  proved require are_stand_in_outcomes(rules, stand_ins)
   claim has_every_dead_folder(input, rules, result)
   claim every finding in result { is_true(input, rules, finding) }
 
-  proof chains.outcomes_are_sure(rules, unlisted)
-  findings.dead_ends(unlisted, site).filter_map((end, stand_ins) => {
-    if end.last() == "*" and not used.has(folder_of(end)) {
-      some(Finding.dead_folder(end, stand_ins))
+  proof chains.outcomes_are_sure(rules, stand_ins)
+  findings.dead_ends(stand_ins, site).filter_map((end, starts) => {
+    if is_folder(end) and not used.has(folder_of(end)) {
+      some(Finding.dead_folder(end, starts))
     } else {
       none
     }

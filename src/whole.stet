@@ -3,11 +3,11 @@ import ./address { Address, Page, page_text }
 import ./browser { is_endless, next_page }
 import ./chains { Outcome, are_true_outcomes, is_fate }
 import ./circular
-import ./findings { is_stand_in }
 import ./flatten { Redirect, is_listed }
 import ./folders { child }
 import ./routes { Route }
 import ./rules { Pattern, Rule, Rules, matches, rule_for }
+import ./stand_ins { follow_stand_ins, is_stand_in, stand_in_for }
 import ./tracing { Traced, Tracer }
 import ./trips { Segments, hop, is_sent, visit_to }
 
@@ -38,7 +38,7 @@ pub spec fn is_sent_to_end(rules: Rules, rows: Rules, page: [Text]) -> Bool {
 // Neither an exact rule's address nor a stand-in is caught in a loop.
 pub spec fn has_no_loop(rules: Rules) -> Bool {
   every pattern, _ in rules.by_pattern {
-    not is_endless(rules, if pattern.is_prefix { pattern.page + ["*"] } else { pattern.page })
+    not is_endless(rules, if pattern.is_prefix { stand_in_for(pattern.page) } else { pattern.page })
   }
 }
 
@@ -69,7 +69,7 @@ pub fn build(rules: Rules, listed: [Outcome]) -> WholeMap? {
   }
 
   if has_loop(proof_only(rules), listed) { return none }
-  if has_loop(proof_only(rules), findings.unlisted_outcomes(rules)) { return none }
+  if has_loop(proof_only(rules), follow_stand_ins(rules)) { return none }
 
   tracer = Tracer.new(rules, circular.find_all(rules))
   var rows = rows_under_prefixes(tracer)

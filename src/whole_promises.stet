@@ -3,8 +3,8 @@
 import ./address { Page }
 import ./browser { Hops, Visit, is_endless, landing, lasts, next_page }
 import ./flatten { is_listed }
-import ./promises { has_no_star }
 import ./rules { Rules, rule_for }
+import ./stand_ins { names_no_stand_in, stand_in_for }
 import ./trips { Segments, carried, hop, is_sent, trip }
 import ./whole { WholeMap, can_replace, has_no_loop, is_the_map }
 
@@ -87,14 +87,14 @@ pub proof fn takes_one_hop(rules: Rules, others: [Page], map: WholeMap, page: Se
 
 // **If any address at all is caught in a loop, there's no map.**
 pub proof fn nothing_loops(rules: Rules, others: [Page], map: WholeMap, page: [Text]) {
-  require has_no_star(rules), is_the_map(rules, others, map)
+  require names_no_stand_in(rules), is_the_map(rules, others, map)
   claim not is_endless(rules, page)
 
   if rule_for(rules, page) is some(rule) {
     if not rule.from.is_prefix { return }
     rest = page[rule.from.page.size..]
     prove every hops: Hops {
-      if not lasts(rules, rule.from.page + ["*"], hops.count) { not is_endless(rules, page) }
+      if not lasts(rules, stand_in_for(rule.from.page), hops.count) { not is_endless(rules, page) }
     } by {
       ends_like_stand_in(rules, rule.from.page, rest, hops.count)
     }

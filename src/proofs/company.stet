@@ -7,30 +7,31 @@ spec fn has_company(rules: Rules, folder: [Text], end: [Text]) -> Bool {
   (any pattern, _ in rules.by_pattern {
     not pattern.is_prefix and ends_at(rules, pattern.page, end)
   })
-    or (ends_at(rules, folder + ["*"], end) and end.last() != "*")
-    or (end.last() == "" and ends_at(rules, folder + ["*"], end[..end.size - 1] + ["*"]))
+    or (ends_at(rules, stand_in_for(folder), end) and not stands_for_folder(end))
+    or (end.last() == ""
+      and ends_at(rules, stand_in_for(folder), stand_in_for(end[..end.size - 1])))
 }
 
 // A prefix's own address and its stand-in meet the same rules, until one of those is exact or has a
 // fixed target.
 proof fn keeps_company(rules: Rules, folder: [Text], hops: Int, end: [Text]) {
-  require has_no_star(rules), lands_at(rules, folder + [""], hops, end)
+  require names_no_stand_in(rules), lands_at(rules, folder + [""], hops, end)
   claim has_company(rules, folder, end)
   decreases max(hops, 0)
 
   own = folder + [""]
-  stand_in = folder + ["*"]
+  stand_in = stand_in_for(folder)
   if rule_for(rules, own) is some(rule) {
     if not rule.from.is_prefix { return }
     prove rule_for(rules, stand_in) == rule
     lands_later(rules, own, hops, end)
     if rule.keeps_rest {
       next = rule.to.page + folder[rule.from.page.size..]
-      prove step(rules, own) == next + [""] and step(rules, stand_in) == next + ["*"]
+      prove step(rules, own) == next + [""] and step(rules, stand_in) == stand_in_for(next)
       keeps_company(rules, next, hops - 1, end)
       ends_alike(rules, stand_in, end)
     } else {
-      gains_no_star(rules, rule.to.page, hops - 1, end)
+      stays_one_page(rules, rule.to.page, hops - 1, end)
     }
   } else {
     prove rule_for(rules, stand_in) is none
@@ -44,9 +45,9 @@ proof fn company_breaks(input: Input, rules: Rules, prefix: Pattern, page: Page,
   require has_company(rules, prefix.page, end)
   claim is_broken(input, rules)
 
-  stand_in: Page = prefix.page + ["*"]
+  stand_in: Page = stand_in_for(prefix.page)
   prove is_stand_in(rules, stand_in) and not is_implied(input, rules, stand_in)
-  if ends_at(rules, stand_in, end) and end.last() != "*" {
+  if ends_at(rules, stand_in, end) and not stands_for_folder(end) {
     prove every other: Page {
       if ends_at(rules, stand_in, other) { other == end }
     } by {
@@ -54,10 +55,10 @@ proof fn company_breaks(input: Input, rules: Rules, prefix: Pattern, page: Page,
     }
 
     prove is_stranded(input, rules, stand_in, end)
-  } else if end.last() == "" and ends_at(rules, stand_in, end[..end.size - 1] + ["*"]) {
+  } else if end.last() == "" and ends_at(rules, stand_in, stand_in_for(end[..end.size - 1])) {
     // The page has no entry, but its folder does.
-    starred: Page = end[..end.size - 1] + ["*"]
-    prove ends_in_unused_folder(input, rules, stand_in, starred)
+    in_folder: Page = stand_in_for(end[..end.size - 1])
+    prove ends_in_unused_folder(input, rules, stand_in, in_folder)
   } else {
     prove every pattern, _ in rules.by_pattern {
       if not pattern.is_prefix and ends_at(rules, pattern.page, end) {
@@ -94,14 +95,14 @@ proof fn ends_once(rules: Rules, page: [Text], end: [Text], other: [Text]) {
   }
 }
 
-proof fn gains_no_star(rules: Rules, page: [Text], hops: Int, end: [Text]) {
-  require has_no_star(rules), page.last() != "*", lands_at(rules, page, hops, end)
-  claim end.last() != "*"
+proof fn stays_one_page(rules: Rules, page: [Text], hops: Int, end: [Text]) {
+  require names_no_stand_in(rules), not stands_for_folder(page), lands_at(rules, page, hops, end)
+  claim not stands_for_folder(end)
   decreases max(hops, 0)
 
   if rule_for(rules, page) is not none {
     lands_later(rules, page, hops, end)
-    gains_no_star(rules, step(rules, page), hops - 1, end)
+    stays_one_page(rules, step(rules, page), hops - 1, end)
   }
 }
 

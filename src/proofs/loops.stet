@@ -4,8 +4,8 @@ part of whole_promises
 // An address meets the same rules as its folder's stand-in, until it meets an exact rule or a
 // deeper prefix. That one's own stand-in then takes over, with a shorter rest.
 proof fn ends_like_stand_in(rules: Rules, folder: [Text], rest: [Text], hops: Int) {
-  require has_no_star(rules), has_no_loop(rules), rest.size > 0
-  require not lasts(rules, folder + ["*"], hops)
+  require names_no_stand_in(rules), has_no_loop(rules), rest.size > 0
+  require not lasts(rules, stand_in_for(folder), hops)
   claim not is_endless(rules, folder + rest)
   decreases (rest.size, max(hops, 0))
 
@@ -15,13 +15,15 @@ proof fn ends_like_stand_in(rules: Rules, folder: [Text], rest: [Text], hops: In
     if rule.from.page.size > folder.size {
       shorter = page[rule.from.page.size..]
       prove every other: Hops {
-        if not lasts(rules, rule.from.page + ["*"], other.count) { not is_endless(rules, page) }
+        if not lasts(rules, stand_in_for(rule.from.page), other.count) {
+          not is_endless(rules, page)
+        }
       } by {
         ends_like_stand_in(rules, rule.from.page, shorter, other.count)
       }
     } else {
-      // No rule names a page *, so the stand-in meets this rule too.
-      prove rule_for(rules, folder + ["*"]) == rule
+      // No rule names the stand-in, so it meets this rule too.
+      prove rule_for(rules, stand_in_for(folder)) == rule
       if rule.keeps_rest {
         next = next_page(rule, folder)
         ends_like_stand_in(rules, next, rest, hops - 1)
