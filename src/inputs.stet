@@ -2,7 +2,7 @@
 // rule would change where other chains end.
 import csv
 import ./address { Address, AddressError, Page }
-import ./rules { Pattern, Rule, has_no_stray_star, has_stray_star }
+import ./rules { Pattern, Rule, have_plain_suffixes, is_plain_suffix }
 
 // All that the user gave the command.
 pub data Input {
@@ -37,7 +37,7 @@ pub fn read_utf8<T: Owned>(bytes: [u8], parse: fn(Str) -> T fails Mistakes) -> T
 
 // Reads a CSV file with the columns `from` and `to`.
 pub fn read_rules(text: Str, site: Page) -> List<Rule> {
-  claim if succeeds { has_no_stray_star(result) }
+  claim if succeeds { have_plain_suffixes(result) }
 
   var all = List<Rule>(), mistakes = List<Mistake>()
   {
@@ -75,7 +75,7 @@ pub fn read_pages(text: Str, site: Page) -> List<Page> {
 
 fn read_page(text: Str, site: Page) -> Page {
   listed = address.read_on_site(text, site) catch e { fail problem("the address", e) }
-  if has_star(listed.page) {
+  if has_star_in_path(listed.page) {
     fail Problem { message: "only a rule can have a *. {star_advice}" }
   }
 
@@ -83,7 +83,7 @@ fn read_page(text: Str, site: Page) -> Page {
 }
 
 fn read_rule(from_text: Str, to_text: Str, line: Int, site: Page) -> Rule {
-  claim if succeeds { not has_stray_star(result.to.query, result.to.fragment) }
+  claim if succeeds { is_plain_suffix(result.to.query, result.to.fragment) }
 
   source = address.read_on_site(from_text, site) catch e { fail problem("\"from\"", e) }
   if source.query is not none or source.fragment is not none {
@@ -110,14 +110,14 @@ const star_advice = "For a star itself, write %2A"
 fn pattern(page: [Text]) -> Pattern {
   is_prefix = page.last() == "*"
   fixed = if is_prefix { page[..page.size - 1] } else { page }
-  if has_star(fixed) {
+  if has_star_in_path(fixed) {
     fail Problem { message: "a * has to follow a / and end the path. {star_advice}" }
   }
 
   Pattern { page: fixed, is_prefix }
 }
 
-fn has_star(page: [Text]) -> Bool { page.any(segment => segment.has('*')) }
+fn has_star_in_path(page: [Text]) -> Bool { page.any(segment => segment.has('*')) }
 
 fn problem(subject: Str, error: AddressError) -> Problem {
   Problem { message: "{subject} {error.complaint()}" }

@@ -11,7 +11,7 @@ import ./browser { is_endless }
 import ./flatten { Flattened }
 import ./inputs { Input, Mistakes }
 import ./report { Output, Report, is_the_report }
-import ./rules { Rules, has_no_stray_star }
+import ./rules { Rules, have_plain_suffixes }
 import ./survey
 import ./whole
 
@@ -53,7 +53,7 @@ fn read_file<T: Owned>(file: cli.File, parse: fn(Str) -> T fails Mistakes) -> T 
 }
 
 fn read_input(options: Options) -> Input {
-  claim if succeeds { has_no_stray_star(result.written) }
+  claim if succeeds { have_plain_suffixes(result.written) }
 
   home = read_site(options.site)
   written = read_file(options.rules, text => inputs.read_rules(text, home))

@@ -187,11 +187,12 @@ pub fn redirected(visitor: Address, take target: Address) -> Address {
 
 pub fn Rule.loses_query(self) -> Bool { @to.query is not none }
 
-// Only a path can keep the rest, so a * in either of these would reach the visitor as it is.
-pub spec fn has_stray_star(query: Text?, fragment: Text?) -> Bool {
-  (query is some(text) and text.has('*')) or (fragment is some(name) and name.has('*'))
+// A target's *suffix* is its query and its fragment, and it's *plain* if neither has a *. Only a
+// path can keep the rest, so a * in a suffix would reach the visitor as it is.
+pub spec fn is_plain_suffix(query: Text?, fragment: Text?) -> Bool {
+  not (query is some(text) and text.has('*')) and not (fragment is some(name) and name.has('*'))
 }
 
-pub spec fn has_no_stray_star(written: [Rule]) -> Bool {
-  every rule in written { not has_stray_star(rule.to.query, rule.to.fragment) }
+pub spec fn have_plain_suffixes(all: [Rule]) -> Bool {
+  every rule in all { is_plain_suffix(rule.to.query, rule.to.fragment) }
 }
