@@ -1,102 +1,90 @@
-// Finds what's wrong with a redirect map.
-import ./address { Address, Page, host_of }
-import ./chains { Loop, Outcome }
-import ./rules { Rule, Rules, redirected, rule_for }
+// Defines what can be wrong with a redirect map, in terms of the user's input. survey.stet has the
+// code that finds it, and is proved against these definitions.
+import ./address { Page, host_of }
+import ./browser { ends_at, is_endless }
+import ./chains { Loop, Outcome, are_true_outcomes, is_to_blame }
+import ./flatten { is_listed }
+import ./folders { folder_of, is_in_use }
+import ./inputs { Input }
+import ./rules { Pattern, Rule, Rules, own_address_of, rule_for }
+import ./site { is_own_host }
+import ./stand_ins { ends_in_folder, is_stand_in, stands_for_folder }
 
-// Returns the addresses that each loop catches.
-pub fn loops(outcomes: [Outcome]) -> Map<Frozen<Loop>, List<Page>> {
-  // **Every address that's caught is reported,** and no other.
-  claim every outcome in outcomes {
-    if outcome.fate is :loops(found) {
-      result.get(found) is some(pages) and pages.has(outcome.page)
-    }
-  }
-
-  claim every found, pages in result {
-    not pages.is_empty()
-      and every page in pages { outcomes.has(Outcome { page, fate: :loops(found) }) }
-  }
-
-  var caught = Map<Frozen<Loop>, List<Page>>()
-  for outcome in outcomes {
-    if outcome.fate is :loops(found) { caught.get_or_insert(found, []).push(outcome.page) }
-  }
-
-  caught
-}
-
-// What's known about which pages exist.
-pub data Site { live: Set<Page>, hosts: Set<Text> }
-
-// A host is the site's own if it has a live page or a rule. Nothing is known about the others.
-pub spec fn is_own_host(home: [Text], live: [Page], rules: Rules, host: [u8]) -> Bool {
-  host == host_of(home)
-    or any page in live { host == host_of(page) }
-    or any pattern, _ in rules.by_pattern { host == host_of(pattern.page) }
-}
-
-pub fn Site.new(home: Page, live: [Page], rules: Rules) -> Site {
-  claim every page: Page { result.live.has(page) == live.has(page) }
-  claim every page: Page {
-    result.hosts.has(host_of(page)) == is_own_host(home, live, rules, host_of(page))
-  }
-
-  hosts = [address.host(home)]
-    + live.map(page => address.host(page))
-    + rules.by_pattern.map((pattern, _) => address.host(pattern.page))
-  Site { live: Set.of(live), hosts: Set.of(hosts) }
-}
-
-pub fn Site.owns(self, page: Page) -> Bool { @hosts.has(address.host(page)) }
-
-spec fn is_missing(site: Site, page: Page) -> Bool {
-  site.hosts.has(host_of(page)) and not site.live.has(page)
-}
-
-// Returns the addresses that end at each missing page.
-pub fn dead_ends(outcomes: [Outcome], site: Site) -> Map<Page, List<Page>> {
-  claim every outcome in outcomes {
-    if outcome.fate is :ends(target, _) and is_missing(site, target.page) {
-      result.get(target.page) is some(pages) and pages.has(outcome.page)
-    }
-  }
-
-  // **There are no false alarms.** The page is missing from the site, and each address ends there.
-  claim every end, pages in result {
-    is_missing(site, end) and not pages.is_empty() and every page in pages {
-      any outcome in outcomes {
-        outcome.page == page and outcome.fate is :ends(target, _) and target.page == end
-      }
-    }
-  }
-
-  var stranded = Map<Page, List<Page>>()
-  for outcome in outcomes {
-    if outcome.fate is :ends(target, _)
-        and site.owns(target.page)
-        and not site.live.has(target.page) {
-      stranded.get_or_insert(target.page, []).push(outcome.page)
-    }
-  }
-
-  stranded
-}
-
-pub fn query_losers(rules: Rules) -> List<Rule> {
-  // A rule that isn't reported passes on every visitor's query.
-  claim every _, rule in rules.by_pattern {
-    result.has(rule)
-      or every visitor: Address { redirected(visitor, rule.to).query == visitor.query }
-  }
-
-  claim every rule: Rule {
-    result.has(rule) == (rules.by_pattern.get(rule.from) == rule and rule.to.query is not none)
-  }
-
-  rules.by_pattern.values().filter(rule => rule.loses_query())
-}
+pub type Finding =
+  | loops(found: Frozen<Loop>, caught: List<Page>)
+  | dead_end(end: Page, stranded: List<Page>)
+  | dead_folder(end: Page, stand_ins: List<Page>)
+  | no_index(end: Page, stranded: List<Page>)
+  | lost_query(Rule)
+  | conflict(Overruled)
+  | hidden(Hidden)
 
 pub data Overruled { loser: Rule, winner: Rule }
+pub data Hidden { page: Page, rule: Rule }
+
+// ## What each finding means
+
+// The addresses that the report speaks of.
+pub spec fn is_checked(input: Input, rules: Rules, page: Page) -> Bool {
+  opaque
+  is_listed(rules, input.others, page)
+    or (is_stand_in(rules, page) and not ends_in_folder(rules, page))
+}
+
+// `outcomes` has the fate of each of those.
+pub spec fn are_checked_outcomes(input: Input, rules: Rules, outcomes: [Outcome]) -> Bool {
+  are_true_outcomes(rules, outcomes) and every page: Page {
+    outcomes.any(outcome => outcome.page == page) == is_checked(input, rules, page)
+  }
+}
+
+pub spec fn is_caught(input: Input, rules: Rules, page: Page) -> Bool {
+  is_checked(input, rules, page) and is_endless(rules, page)
+}
+
+pub spec fn is_stranded(input: Input, rules: Rules, page: Page, end: Page) -> Bool {
+  is_checked(input, rules, page)
+    and ends_at(rules, page, end)
+    and is_own_host(input.home, input.live, rules, host_of(end))
+    and not input.live.has(end)
+}
+
+// A prefix's own address, such as /images/, that no exact rule or --old file lists. It may never
+// have been a page.
+pub spec fn is_implied(input: Input, rules: Rules, page: Page) -> Bool {
+  opaque
+  (any pattern, _ in rules.by_pattern { pattern.is_prefix and page == own_address_of(pattern) })
+    and not rules.by_pattern.has(Pattern { page, is_prefix: false })
+    and not input.others.has(page)
+}
+
+// **A missing page is a dead end unless only implied addresses end there.**
+pub spec fn is_dead_page(input: Input, rules: Rules, end: Page) -> Bool {
+  any page: Page {
+    is_stranded(input, rules, page, end) and not is_implied(input, rules, page)
+  }
+}
+
+pub spec fn lacks_index(input: Input, rules: Rules, end: Page) -> Bool {
+  not is_dead_page(input, rules, end) and is_in_use(input.live, rules, folder_of(end))
+}
+
+// The addresses under a prefix keep their rest, and end in a folder of the site that isn't in use.
+// For the folder /news/, `end` is /news/*.
+pub spec fn ends_in_unused_folder(input: Input, rules: Rules, stand_in: Page, end: Page) -> Bool {
+  is_stand_in(rules, stand_in)
+    and ends_at(rules, stand_in, end)
+    and stands_for_folder(end)
+    and is_own_host(input.home, input.live, rules, host_of(end))
+    and not is_in_use(input.live, rules, folder_of(end))
+}
+
+// A listed address or a stand-in ends on a host that isn't the site's, at a page or in a folder.
+pub spec fn ends_elsewhere(input: Input, rules: Rules, page: Page, end: Page) -> Bool {
+  (is_listed(rules, input.others, page) or is_stand_in(rules, page))
+    and ends_at(rules, page, end)
+    and not is_own_host(input.home, input.live, rules, host_of(end))
+}
 
 pub spec fn is_overruled(written: [Rule], rules: Rules, pair: Overruled) -> Bool {
   written.has(pair.loser)
@@ -104,25 +92,100 @@ pub spec fn is_overruled(written: [Rule], rules: Rules, pair: Overruled) -> Bool
     and Rule { ..pair.loser, line: pair.winner.line } != pair.winner
 }
 
-// Returns the rules that never apply, because an earlier one sends the same addresses elsewhere.
-pub fn overruled(written: [Rule], rules: Rules) -> List<Overruled> {
-  claim every pair: Overruled { result.has(pair) == is_overruled(written, rules, pair) }
-
-  written
-    .map(loser => Overruled { loser, winner: rules.by_pattern[loser.from] })
-    .filter(
-      pair => pair.loser.to != pair.winner.to or pair.loser.keeps_rest != pair.winner.keeps_rest
-    )
+pub spec fn is_true(input: Input, rules: Rules, finding: Finding) -> Bool {
+  match finding {
+    :loops(found, caught) => not caught.is_empty() and every page in caught {
+      is_caught(input, rules, page) and is_to_blame(rules, page, found)
+    }
+    :dead_end(end, stranded) => (any page in stranded { not is_implied(input, rules, page) })
+      and every page in stranded { is_stranded(input, rules, page, end) }
+    :dead_folder(end, stand_ins) => not stand_ins.is_empty()
+      and every page in stand_ins { ends_in_unused_folder(input, rules, page, end) }
+    :no_index(end, stranded) => lacks_index(input, rules, end)
+      and not stranded.is_empty()
+      and every page in stranded { is_stranded(input, rules, page, end) }
+    :lost_query(rule) => rules.by_pattern.get(rule.from) == rule and rule.to.query is not none
+    :conflict(pair) => is_overruled(input.written, rules, pair)
+    :hidden(hidden) => input.live.has(hidden.page) and rule_for(rules, hidden.page) == hidden.rule
+  }
 }
 
-pub data Hidden { page: Page, rule: Rule }
+// ## What it means to miss none
 
-// Returns the live pages that no visitor can reach, because a rule redirects them.
-pub fn hidden_pages(rules: Rules, site: Site) -> List<Hidden> {
-  claim every hidden: Hidden {
-    result.has(hidden)
-      == (site.live.has(hidden.page) and rule_for(rules, hidden.page) == hidden.rule)
+pub spec fn has_every_loop(input: Input, rules: Rules, all: [Finding]) -> Bool {
+  every page: Page {
+    if is_caught(input, rules, page) {
+      any finding in all { finding is :loops(_, caught) and caught.has(page) }
+    }
   }
+}
 
-  site.live.keys().filter_map(page => Hidden { page, rule: try rules.winner(page) })
+pub spec fn has_every_dead_end(input: Input, rules: Rules, all: [Finding]) -> Bool {
+  every page: Page {
+    every end: Page {
+      if is_stranded(input, rules, page, end) and is_dead_page(input, rules, end) {
+        any finding in all {
+          finding is :dead_end(named, stranded) and named == end and stranded.has(page)
+        }
+      }
+    }
+  }
+}
+
+// **A prefix whose chain ends in a folder of the site that isn't in use is always reported.**
+pub spec fn has_every_dead_folder(input: Input, rules: Rules, all: [Finding]) -> Bool {
+  every page: Page {
+    every end: Page {
+      if ends_in_unused_folder(input, rules, page, end) {
+        any finding in all {
+          finding is :dead_folder(named, stand_ins) and named == end and stand_ins.has(page)
+        }
+      }
+    }
+  }
+}
+
+pub spec fn has_every_missing_index(input: Input, rules: Rules, all: [Finding]) -> Bool {
+  every page: Page {
+    every end: Page {
+      if is_stranded(input, rules, page, end) and lacks_index(input, rules, end) {
+        any finding in all {
+          finding is :no_index(named, stranded) and named == end and stranded.has(page)
+        }
+      }
+    }
+  }
+}
+
+pub spec fn has_every_warning(input: Input, rules: Rules, all: [Finding]) -> Bool {
+  every finding: Finding {
+    if finding is :lost_query(_) | :conflict(_) | :hidden(_) and is_true(input, rules, finding) {
+      all.has(finding)
+    }
+  }
+}
+
+// **Everything that's found is true, and nothing is missed.**
+pub spec fn are_the_findings(input: Input, rules: Rules, all: [Finding]) -> Bool {
+  (every finding in all { is_true(input, rules, finding) })
+    and has_every_loop(input, rules, all)
+    and has_every_dead_end(input, rules, all)
+    and has_every_dead_folder(input, rules, all)
+    and has_every_missing_index(input, rules, all)
+    and has_every_warning(input, rules, all)
+}
+
+// There's a loop or a dead end.
+pub spec fn is_broken(input: Input, rules: Rules) -> Bool {
+  any page: Page {
+    is_caught(input, rules, page) or any end: Page {
+      is_dead_page(input, rules, end) or ends_in_unused_folder(input, rules, page, end)
+    }
+  }
+}
+
+pub proof fn findings_show_breaks(input: Input, rules: Rules, all: [Finding]) {
+  require are_the_findings(input, rules, all)
+  claim is_broken(input, rules)
+    == all.any(finding => finding is :loops(_, _) | :dead_end(_, _) | :dead_folder(_, _))
 }

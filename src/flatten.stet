@@ -62,6 +62,13 @@ pub spec fn is_listed(rules: Rules, others: [Page], page: Page) -> Bool {
   others.has(page) or any pattern, _ in rules.by_pattern { page == own_address_of(pattern) }
 }
 
+// `outcomes` has the fate of each listed address.
+pub spec fn are_listed_outcomes(rules: Rules, others: [Page], outcomes: [Outcome]) -> Bool {
+  are_true_outcomes(rules, outcomes) and every page: Page {
+    outcomes.any(outcome => outcome.page == page) == is_listed(rules, others, page)
+  }
+}
+
 fn old_pages(rules: Rules, others: [Page]) -> List<Page> {
   claim every page: Page { result.has(page) == is_listed(rules, others, page) }
   claim result.all_distinct(page => page)

@@ -8,11 +8,11 @@ import system
 import unix { Stderr }
 import ./address { Page }
 import ./browser { is_endless }
-import ./flatten { Flattened }
+import ./findings
+import ./flatten { Flattened, are_listed_outcomes }
 import ./inputs { Input, Mistakes }
 import ./report { Output, Report, is_the_report }
 import ./rules { Rules, have_plain_suffixes }
-import ./survey
 import ./whole
 
 // Collapses chains of redirects into single hops.
@@ -72,7 +72,7 @@ spec fn is_the_output(is_whole: Bool, input: Input, rules: Rules, output: Output
 }
 
 fn output_for(is_whole: Bool, input: ProofOnly<Input>, rules: Rules, flat: Flattened) -> Output {
-  proved require survey.are_the_outcomes(input, rules, flat.outcomes)
+  proved require are_listed_outcomes(rules, input.others, flat.outcomes)
   claim is_the_output(is_whole, input, rules, result)
 
   if not is_whole { return :listed }
@@ -127,7 +127,7 @@ fn run(options: Options) -> u8 {
   // **The exit code is 1 exactly when there's a loop or a dead end.**
   claim if succeeds and result != 3 {
     any read_input(_) returned input {
-      result == if survey.is_broken(input, Rules.of(input.written)) { 1 } else { 0 }
+      result == if findings.is_broken(input, Rules.of(input.written)) { 1 } else { 0 }
     }
   }
 

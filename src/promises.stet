@@ -1,16 +1,16 @@
-// What a user can rely on, though some missing pages aren't dead ends. Each follows from the claims
-// in survey.stet.
+// What a user can rely on, though some missing pages aren't dead ends. Each follows from the
+// definitions in findings.stet.
 import ./address { Page, host_of }
 import ./browser { Hops, Visit, ends_at, landing, next_page, step }
-import ./findings { is_own_host }
-import ./folders { folder_of, is_in_use }
-import ./inputs { Input }
-import ./rules { Pattern, Rules, own_address_of, rule_for }
-import ./stand_ins { is_stand_in, names_no_stand_in, stand_in_for, stands_for_folder }
-import ./survey {
+import ./findings {
   Finding, are_the_findings, ends_in_unused_folder, is_broken, is_dead_page, is_implied,
   is_stranded,
 }
+import ./folders { folder_of, is_in_use }
+import ./inputs { Input }
+import ./rules { Pattern, Rules, own_address_of, rule_for }
+import ./site { is_own_host }
+import ./stand_ins { is_stand_in, names_no_stand_in, stand_in_for, stands_for_folder }
 
 part proofs/company
 

@@ -1,12 +1,13 @@
 // Writes the findings for a person to read.
 import ./address { Address, Page, host_of }
 import ./chains { Outcome }
-import ./findings { Site }
-import ./flatten { Redirect }
+import ./findings { Finding, are_the_findings, ends_elsewhere }
+import ./flatten { Redirect, are_listed_outcomes }
 import ./inputs { Input }
 import ./rules { Rule, Rules }
+import ./site { Site, is_the_site }
 import ./stand_ins { are_stand_in_outcomes, follow_stand_ins }
-import ./survey { Finding, are_the_findings, are_the_outcomes, ends_elsewhere }
+import ./survey
 import ./whole { WholeMap }
 
 // What goes to standard output.
@@ -106,17 +107,17 @@ pub spec fn names(line: [u8], label: [u8], home: Page, page: Page, ending: [u8])
 }
 
 pub fn Report.new(input: Input, rules: Rules, listed: [Outcome], output: Output) -> Report {
-  proved require are_the_outcomes(input, rules, listed)
+  proved require are_listed_outcomes(rules, input.others, listed)
   claim terminates
   claim is_the_report(input, rules, result)
-  claim result.is_broken == survey.is_broken(input, rules)
+  claim result.is_broken == findings.is_broken(input, rules)
 
   site = Site.new(input.home, input.live, rules)
   stand_ins = follow_stand_ins(rules)
   found = survey.find_all(input, rules, site, listed, stand_ins)
   loops = found.count(finding => finding is :loops(_, _))
   dead_ends = found.count(finding => finding is :dead_end(_, _) | :dead_folder(_, _))
-  proof survey.findings_show_breaks(input, rules, found)
+  proof findings.findings_show_breaks(input, rules, found)
 
   writer = Writer { home: input.home, by_line: Map.of(input.written, rule => (rule.line, rule)) }
   entries = found.map(finding => writer.entry(finding))
@@ -155,7 +156,7 @@ fn not_checked(
   listed: [Outcome],
   stand_ins: [Outcome],
 ) -> List<Text> {
-  proved require survey.is_the_site(input, rules, site), are_the_outcomes(input, rules, listed)
+  proved require is_the_site(input, rules, site), are_listed_outcomes(rules, input.others, listed)
   proved require are_stand_in_outcomes(rules, stand_ins)
   claim names_other_hosts(input, rules, result)
 
