@@ -13,6 +13,7 @@ import ./flatten { Flattened, are_listed_outcomes }
 import ./inputs { Input, Mistakes }
 import ./report { Output, Report, is_the_report }
 import ./rules { Rules, have_plain_suffixes }
+import ./survey { Survey }
 import ./whole
 
 // Collapses chains of redirects into single hops.
@@ -119,7 +120,7 @@ fn run(options: Options) -> u8 {
       paths_on = if options.as_paths { some(input.home) } else { none }
       io.printed() == csv_for(output, flat, paths_on).bytes
         and Stderr.write(
-          Report.new(input, rules, flat.outcomes, output).text() + "\n"
+          Report.new(input, rules, Survey.new(input, rules, flat.outcomes), output).text() + "\n"
         ) returned :done
     }
   }
@@ -145,12 +146,12 @@ fn run(options: Options) -> u8 {
     return io.report(3, "flatten-redirects: the output is incomplete: {e}")
   }
 
-  found = Report.new(input, rules, flat.outcomes, output)
+  found = Report.new(input, rules, Survey.new(input, rules, flat.outcomes), output)
 
   // io.print_error would ignore a failure. There's nothing for it to escape, since an address with
   // a control character is refused.
   if Stderr.write(found.text() + "\n") is :failed(_) { return 3 }
-  if found.is_broken { 1 } else { 0 }
+  if found.survey.is_broken { 1 } else { 0 }
 }
 
 fn main() -> u8 {

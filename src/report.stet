@@ -1,13 +1,10 @@
-// Writes the findings for a person to read.
+// Writes a survey for a person to read.
 import ./address { Address, Page, host_of }
-import ./chains { Outcome }
 import ./findings { Finding, are_the_findings, ends_elsewhere }
-import ./flatten { Redirect, are_listed_outcomes }
+import ./flatten { Redirect }
 import ./inputs { Input }
 import ./rules { Rule, Rules }
-import ./site { Site, is_the_site }
-import ./stand_ins { are_stand_in_outcomes, follow_stand_ins }
-import ./survey
+import ./survey { OtherHost, Survey, Totals, is_the_survey }
 import ./whole { WholeMap }
 
 // What goes to standard output.
@@ -17,17 +14,18 @@ pub type Output =
   | withheld  // A whole map was asked for, but there's a loop.
 
 pub data Report {
-  findings: List<Finding>,
+  survey: Survey,
   entries: List<List<Text>>,  // For each finding, a heading and the lines below it.
   closing: List<Text>,        // Any circular rules, the totals, and the notes below them.
-  is_broken: Bool,
 }
 
 // **The report has an entry for each problem that there is,** and for nothing else.
 pub spec fn is_the_report(input: Input, rules: Rules, report: Report) -> Bool {
-  are_the_findings(input, rules, report.findings)
-    and report.entries.size == report.findings.size
-    and every at, finding in report.findings { tells(report.entries[at], input.home, finding) }
+  are_the_findings(input, rules, report.survey.findings)
+    and report.entries.size == report.survey.findings.size
+    and every at, finding in report.survey.findings {
+      tells(report.entries[at], input.home, finding)
+    }
     and names_other_hosts(input, rules, report.closing)
 }
 
@@ -106,26 +104,19 @@ pub spec fn names(line: [u8], label: [u8], home: Page, page: Page, ending: [u8])
       and line == label + url[origin.size..] + ending)
 }
 
-pub fn Report.new(input: Input, rules: Rules, listed: [Outcome], output: Output) -> Report {
-  proved require are_listed_outcomes(rules, input.others, listed)
+pub fn Report.new(input: Input, rules: Rules, take survey: Survey, output: Output) -> Report {
+  proved require is_the_survey(input, rules, survey)
   claim terminates
   claim is_the_report(input, rules, result)
-  claim result.is_broken == findings.is_broken(input, rules)
-
-  site = Site.new(input.home, input.live, rules)
-  stand_ins = follow_stand_ins(rules)
-  found = survey.find_all(input, rules, site, listed, stand_ins)
-  loops = found.count(finding => finding is :loops(_, _))
-  dead_ends = found.count(finding => finding is :dead_end(_, _) | :dead_folder(_, _))
-  proof findings.findings_show_breaks(input, rules, found)
+  claim result.survey.is_broken == old survey.is_broken
 
   writer = Writer { home: input.home, by_line: Map.of(input.written, rule => (rule.line, rule)) }
-  entries = found.map(finding => writer.entry(finding))
+  entries = survey.findings.map(finding => writer.entry(finding))
   closing = writer.circular_warnings(output)
-    + [summary(listed, loops, dead_ends)]
-    + not_checked(proof_only(input), proof_only(rules), site, listed, stand_ins)
+    + [summary(survey.totals)]
+    + survey.other_hosts.map(host => host_line(host))
     + output_notes(rules, output)
-  Report { findings: found, entries, closing, is_broken: loops + dead_ends > 0 }
+  Report { survey, entries, closing }
 }
 
 pub fn Report.text(self) -> Text {
@@ -138,49 +129,21 @@ pub fn Report.text(self) -> Text {
   paragraphs.join("\n")
 }
 
-fn summary(listed: [Outcome], loops: Int, dead_ends: Int) -> Text {
-  redirects = listed.count(outcome => outcome.fate is :ends(_, hops) and hops > 0)
-  chains = listed.count(outcome => outcome.fate is :ends(_, hops) and hops > 1)
+fn summary(totals: Totals) -> Text {
   [
-    listed.size.with_noun("old address", "old addresses"),
-    "{redirects.with_noun("redirect")} ({chains.with_commas()} shortened)",
-    loops.with_noun("loop"),
-    dead_ends.with_noun("dead end"),
+    totals.addresses.with_noun("old address", "old addresses"),
+    "{totals.redirects.with_noun("redirect")} ({totals.shortened.with_commas()} shortened)",
+    totals.loops.with_noun("loop"),
+    totals.dead_ends.with_noun("dead end"),
   ].join(", ")
 }
 
-fn not_checked(
-  input: ProofOnly<Input>,
-  rules: ProofOnly<Rules>,
-  site: Site,
-  listed: [Outcome],
-  stand_ins: [Outcome],
-) -> List<Text> {
-  proved require is_the_site(input, rules, site), are_listed_outcomes(rules, input.others, listed)
-  proved require are_stand_in_outcomes(rules, stand_ins)
-  claim names_other_hosts(input, rules, result)
+fn host_line(host: OtherHost) -> Text {
+  claim result.starts_with("Not checked: " + host.name + " (")
 
-  by_address = survey.other_hosts(input, rules, site, listed)
-  by_prefix = survey.other_hosts(input, rules, site, stand_ins)
-  hosts = Set.of(by_address.keys() + by_prefix.keys()).keys().sorted()
-  prove every name, _ in by_address { hosts.has(name) }
-  prove every name, _ in by_prefix { hosts.has(name) }
-  prove every page: Page {
-    every end: Page {
-      if ends_elsewhere(input, rules, page, end) {
-        any host in hosts { host == host_of(end) }
-      }
-    }
-  }
-
-  hosts.map(host => host_line(host, by_address.get(host) else 0, by_prefix.get(host) else 0))
-}
-
-fn host_line(host: Str, addresses: Int, prefixes: Int) -> Text {
-  claim result.starts_with("Not checked: " + host + " (")
-
-  counts = [addresses.with_noun("address", "addresses"), prefixes.with_noun("prefix", "prefixes")]
-  "Not checked: {host} ({counts.join(", ")})"
+  addresses = host.addresses.with_noun("address", "addresses")
+  prefixes = host.prefixes.with_noun("prefix", "prefixes")
+  "Not checked: {host.name} ({addresses}, {prefixes})"
 }
 
 fn output_notes(rules: Rules, output: Output) -> List<Text> {

@@ -17,7 +17,8 @@ fn report_for(rules_file: Str, live: Str, others: Str = "") -> Report {
   }
 
   rules = Rules.of(input.written)
-  Report.new(input, rules, flatten.flatten(rules, input.others).outcomes, :listed)
+  listed = flatten.flatten(rules, input.others).outcomes
+  Report.new(input, rules, Survey.new(input, rules, listed), :listed)
 }
 
 test "a rule that's copied from the report is the same rule" (redirect: model.SampleRedirect) {
@@ -82,7 +83,7 @@ test "the report is the model's for every map of up to four pieces" {
     )
     expected = command_model.printed_for(map)
     expect report.text() + "\n" == expected.stderr
-    expect report.is_broken == (expected.exit_code == 1)
+    expect report.survey.is_broken == (expected.exit_code == 1)
   }
 }
 
