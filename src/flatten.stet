@@ -1,6 +1,5 @@
 // Lists the old addresses, and makes a single-hop redirect for each.
-import csv
-import ./address { Address, Page, page_text, shortened, url_of }
+import ./address { Address, Page }
 import ./browser { Hops, is_endless }
 import ./chains { Outcome, are_true_outcomes, is_shortcut }
 import ./rules { Rules, own_address_of, rule_for }
@@ -98,76 +97,4 @@ proof fn pages_stay_distinct(outcomes: [Outcome]) {
     earlier = outcomes[..outcomes.size - 1]
     pages_stay_distinct(earlier)
   }
-}
-
-// Returns `from` and `to`, each as a path on the site if that means the same in a rules file.
-pub fn Redirect.short_texts(self, home: Page) -> (Text, Text) {
-  // A target's path is read as being on its rule's origin, which may not be the site's.
-  to = if @from[0] == home[0] { @to.short_text(home) } else { @to.text() }
-  (Address { page: @from }.short_text(home), to)
-}
-
-pub spec fn is_row_of(row: [Text], redirect: Redirect, paths_on: Page?) -> Bool {
-  opaque
-  (from, to) = (redirect.from.join("/"), url_of(redirect.to))
-  site = paths_on?.first() else return row == [from, to]
-  target = if redirect.from.first() == site { shortened(to, site) } else { to }
-  row == [shortened(from, site), target]
-}
-
-// A browser that's at `origin` takes the field for this URL. After //, it would look for a host.
-pub spec fn is_read_as(field: [u8], origin: [u8], url: [u8]) -> Bool {
-  field == url or (field.starts_with("/") and not field.starts_with("//") and origin + field == url)
-}
-
-// **A path never stands for another address,** when `from` is read on the site, and `to` at `from`.
-pub proof fn paths_mean_the_same(row: [Text], redirect: Redirect, home: Page) {
-  require home.size > 0, redirect.from.size > 0, is_row_of(row, redirect, home)
-  claim row.size == 2 and is_read_as(row[0], home[0], redirect.from.join("/"))
-  claim is_read_as(row[1], redirect.from[0], url_of(redirect.to))
-}
-
-// The rows are a header, and then each redirect in order, and nothing else.
-pub spec fn are_rows_of(rows: [List<Text>], all: [Redirect], paths_on: Page?) -> Bool {
-  rows.size == 1 + all.size
-    and rows[0] == ["from", "to"]
-    and every at, redirect in all { is_row_of(rows[1 + at], redirect, paths_on) }
-}
-
-fn Redirect.row(self, paths_on: Page?) -> [Text; 2] {
-  claim is_row_of(result, self, paths_on)
-
-  home = paths_on else return [page_text(@from), @to.text()]
-  (from, to) = @short_texts(home)
-  [from, to]
-}
-
-// The result can be read back as rules. `paths_on` is the site whose addresses are shortened.
-pub fn as_csv(all: [Redirect], paths_on: Page?) -> Text {
-  // **A CSV reader finds exactly these redirects,** whatever commas and quotes they have.
-  claim are_rows_of(csv.rows(result, ','), all, paths_on)
-
-  var writer = csv.Writer.for_programs(',', line_ending: :lf)
-  writer.write_row(["from", "to"])
-  spec var rows: List<List<Text>> = [["from", "to"]]
-  proof csv.written_table_grows(writer.pending_text(), "", rows, 0, writer)
-  for at, redirect in all {
-    invariant has_written(writer, rows) and are_rows_of(rows, all[..at], paths_on)
-
-    row = redirect.row(paths_on)
-    spec before = writer.pending_text()
-    writer.write_row(row)
-    spec rows = rows + [row]
-    proof csv.written_table_grows(writer.pending_text(), before, rows, 1 + at, writer)
-  }
-
-  proof csv.written_table_reads_back(writer.pending_text(), rows, ',', false)
-  writer.take_text()
-}
-
-spec fn has_written(writer: csv.Writer, rows: [List<Text>]) -> Bool {
-  writer.separator_byte() == ','
-    and not writer.escapes_formulas()
-    and csv.is_written_table(writer.pending_text(), rows, ',', false)
-    and every row in rows { row.size == 2 }
 }

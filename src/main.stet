@@ -7,14 +7,13 @@ import io
 import system
 import unix { Stderr }
 import ./address { Page }
-import ./browser { is_endless }
 import ./findings
-import ./flatten { Flattened, are_listed_outcomes }
+import ./flatten
 import ./inputs { Input, Mistakes }
-import ./report { Output, Report, is_the_report }
+import ./output { as_csv, csv_for, is_the_output, output_for }
+import ./report { Report, is_the_report }
 import ./rules { Rules, have_plain_suffixes }
 import ./survey { Survey }
-import ./whole
 
 // Collapses chains of redirects into single hops.
 data Options {
@@ -63,31 +62,6 @@ fn read_input(options: Options) -> Input {
   Input { home, written, live, others }
 }
 
-spec fn is_the_output(is_whole: Bool, input: Input, rules: Rules, output: Output) -> Bool {
-  opaque
-  match output {
-    :listed => not is_whole
-    :whole(map) => is_whole and whole.is_the_map(rules, input.others, map)
-    :withheld => is_whole and any page: Page { is_endless(rules, page) }
-  }
-}
-
-fn output_for(is_whole: Bool, input: ProofOnly<Input>, rules: Rules, flat: Flattened) -> Output {
-  proved require are_listed_outcomes(rules, input.others, flat.outcomes)
-  claim is_the_output(is_whole, input, rules, result)
-
-  if not is_whole { return :listed }
-  if whole.build(rules, flat.outcomes) is some(map) { :whole(map) } else { :withheld }
-}
-
-fn csv_for(output: Output, flat: Flattened, paths_on: Page?) -> Text {
-  match output {
-    :listed => flatten.as_csv(flat.redirects, paths_on)
-    :whole(map) => flatten.as_csv(map.redirects(), paths_on)
-    :withheld => ""
-  }
-}
-
 fn run(options: Options) -> u8 {
   claim read_input.calls.size <= 1 and Stderr.write.calls.size <= 1
 
@@ -98,9 +72,9 @@ fn run(options: Options) -> u8 {
       paths_on = if options.as_paths { some(input.home) } else { none }
       (any output_for(_, _, _, _) returned output {
         is_the_output(options.is_whole, input, rules, output) and match output {
-          :listed => io.printed()
-            == flatten.as_csv(flatten.flatten(rules, input.others).redirects, paths_on).bytes
-          :whole(map) => io.printed() == flatten.as_csv(map.redirects(), paths_on).bytes
+          :listed =>
+            io.printed() == as_csv(flatten.flatten(rules, input.others).redirects, paths_on).bytes
+          :whole(map) => io.printed() == as_csv(map.redirects(), paths_on).bytes
           :withheld => io.printed() == ""
         }
       })

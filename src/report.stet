@@ -3,15 +3,10 @@ import ./address { Address, Page, host_of }
 import ./findings { Finding, are_the_findings, ends_elsewhere }
 import ./flatten { Redirect }
 import ./inputs { Input }
+import ./output { Output }
 import ./rules { Rule, Rules }
+import ./spelling { short_texts }
 import ./survey { OtherHost, Survey, Totals, is_the_survey }
-import ./whole { WholeMap }
-
-// What goes to standard output.
-pub type Output =
-  | listed  // A redirect for each listed address.
-  | whole(WholeMap)
-  | withheld  // A whole map was asked for, but there's a loop.
 
 pub data Report {
   survey: Survey,
@@ -214,6 +209,6 @@ fn Writer.page(self, page: Page) -> Text {
 fn Writer.rule(self, rule: Rule) -> Text {
   claim result.starts_with("  line {rule.line}: ")
 
-  (from, to) = Redirect { from: rule.written_from(), to: rule.written_to() }.short_texts(@home)
+  (from, to) = short_texts(Redirect { from: rule.written_from(), to: rule.written_to() }, @home)
   "  line {rule.line}: {from} -> {to}"
 }
