@@ -6,7 +6,7 @@ import ./browser {
 import ./growth { GrowingLoops, keeps_rest_above, stays_above }
 import ./rules { Rules, matches, redirected, rule_for }
 
-part proofs/chains, proofs/laps, proofs/ending
+part proofs/chains, proofs/chains_laps, proofs/chains_ending
 
 pub type Fate =
   // One redirect to `target` does what the chain's `hops` redirects did.

@@ -11,7 +11,7 @@ import ./stand_ins { follow_stand_ins, is_stand_in, stand_in_for }
 import ./tracing { Traced, Tracer }
 import ./trips { Segments, hop, is_sent, visit_to }
 
-part proofs/rows
+part proofs/whole
 
 pub data WholeMap {
   rows: Rules,  // They come from no file, so their lines are 0.

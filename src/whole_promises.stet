@@ -8,7 +8,7 @@ import ./stand_ins { names_no_stand_in, stand_in_for }
 import ./trips { Segments, carried, hop, is_sent, trip }
 import ./whole { WholeMap, can_replace, has_no_loop, is_the_map }
 
-part proofs/loops
+part proofs/whole_promises
 
 // **Nobody else is redirected,** and nobody is left out.
 pub proof fn redirects_the_same(rules: Rules, map: WholeMap, page: Segments) {

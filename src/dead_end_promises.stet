@@ -12,7 +12,7 @@ import ./rules { Pattern, Rules, own_address_of, rule_for }
 import ./site { is_own_host }
 import ./stand_ins { is_stand_in, names_no_stand_in, stand_in_for, stands_for_folder }
 
-part proofs/company
+part proofs/dead_end_promises
 
 spec fn is_listed_as_old(input: Input, rules: Rules, page: Page) -> Bool {
   input.others.has(page) or rules.by_pattern.has(Pattern { page, is_prefix: false })

@@ -1,5 +1,5 @@
 // Why a prefix's own address never ends at a missing page alone.
-part of promises
+part of dead_end_promises
 
 // An exact rule's address ends there too, or the stand-in does, or the page is the index of the
 // folder where the stand-in ends.
