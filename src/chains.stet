@@ -3,8 +3,11 @@ import ./address { Address, Page }
 import ./browser {
   Hops, Visit, ends_at, is_endless, landing, lasts, line_at, next_page, page_at, step,
 }
-import ./growth { GrowingLoops, keeps_rest_above, stays_above }
+import ./growth { GrowingLoops }
 import ./rules { Rules, matches, redirected, rule_for }
+import ./trails {
+  Hop, Verdict, is_trail, is_verdict, keeps_rest_above, page_after, stays_above, verdict_before,
+}
 
 part proofs/chains, proofs/chains_laps, proofs/chains_ending
 
@@ -141,12 +144,6 @@ pub fn follow_all(rules: Rules, pages: [Page]) -> List<Outcome> {
   outcomes
 }
 
-data Hop { from: Page, to: Address, line: Int, keeps_rest: Bool }
-
-// Where a walk stopped. If the chain only grows from there, `floor` is a size that it's never
-// below.
-data Stop { fate: Fate, floor: Int? = none }
-
 // Walks the chain until its fate is plain, and then back, to record the fates of its pages. It
 // records only the first page that each rule redirects, since a loop that grows can pass very many
 // that no other chain will.
@@ -160,73 +157,26 @@ fn follow(
   claim is_fate(rules, start, result) and are_fates(rules, known) and growing.are_from(rules)
 
   var trail = List<Hop>()
-  stop = walk(rules, start, known, growing, edit trail)
-  record_heads(proof_only(rules), proof_only(start), trail, stop, edit growing)
-  var fate = stop.fate, first_uses = Map<Int, Int>()
-  for at, hop in trail { _ = first_uses.get_or_insert(hop.line, at) }
-  for at, hop in reverse trail {
-    invariant is_fate(rules, page_after(start, trail, at), fate) and are_fates(rules, known)
-
-    fate = fate_before(hop, fate)
-    if first_uses[hop.line] == at { known[hop.from] = fate }
-  }
-
-  fate
-}
-
-// Records the pages of a growing loop that its chain is never again shorter than. To save memory,
-// each is at most half as far along as the one after it, which at most doubles a later walk.
-fn record_heads(
-  rules: ProofOnly<Rules>,
-  start: ProofOnly<Page>,
-  trail: [Hop],
-  stop: Stop,
-  edit growing: GrowingLoops,
-) {
-  proved require is_trail(rules, start, trail), growing.are_from(rules)
-  proved require is_stop(rules, page_after(start, trail, trail.size), stop)
-  claim growing.are_from(rules)
-
-  :loops(found) = stop.fate else return
-  var floor = stop.floor else return
+  var verdict = walk(rules, start, known, growing, edit trail)
   var due = trail.size
   for at, hop in reverse trail {
-    invariant is_fate(rules, page_after(start, trail, at), :loops(found))
-    invariant stays_above(rules, page_after(start, trail, at), floor) and growing.are_from(rules)
+    invariant is_verdict(rules, page_after(start, trail, at), verdict)
+    invariant are_fates(rules, known) and growing.are_from(rules)
 
-    if not hop.keeps_rest { return }
-    proof blame_leads_back(rules, hop.from, found)
-    proof floor_leads_back(rules, hop.from, floor)
-    floor = min(floor, hop.from.size)
-    if hop.from.size == floor and at <= due {
-      growing.add(rules, hop.from, found)
+    verdict = verdict_before(proof_only(rules), hop, verdict)
+    if hop.is_first_use { known[hop.from] = verdict.fate }
+
+    // To save memory, each head is at most half as far along as the one after it.
+    if verdict.fate is :loops(found) and verdict.floor == hop.from.size and at <= due {
+      growing.add(proof_only(rules), hop.from, found)
       due = at / 2
     }
   }
+
+  verdict.fate
 }
 
-fn fate_before(hop: Hop, take later: Fate) -> Fate {
-  claim every rules: Rules {
-    if is_hop(rules, hop) and is_fate(rules, hop.to.page, old later) {
-      is_fate(rules, hop.from, result)
-    }
-  }
-
-  prove every rules: Rules {
-    if is_hop(rules, hop) and later is :loops(found) and is_to_blame(rules, hop.to.page, found) {
-      is_to_blame(rules, hop.from, found)
-    }
-  } by {
-    if later is :loops(found) { blame_leads_back(rules, hop.from, found) }
-  }
-
-  match take later {
-    :ends(target, hops) => :ends(redirected(hop.to, target), hops + 1)
-    :loops(found) => :loops(found)
-  }
-}
-
-// Adds the hops from `start` to `trail`, and returns the fate of the page where it stopped.
+// Adds the hops from `start` to `trail`, and returns the verdict on the page where it stopped.
 //
 // There's no limit on hops. Loops are found by Brent's method, which compares each page with a mark
 // that moves up ever less often. The mark also moves to any page that's shorter than it.
@@ -236,12 +186,12 @@ fn walk(
   known: Map<Page, Fate>,
   growing: GrowingLoops,
   edit trail: List<Hop>,
-) -> Stop {
+) -> Verdict {
   proved require trail.is_empty() and are_fates(rules, known), growing.are_from(rules)
   claim is_trail(rules, start, trail)
-  claim is_stop(rules, page_after(start, trail, trail.size), result)
+  claim is_verdict(rules, page_after(start, trail, trail.size), result)
 
-  var page = copy start, mark = 0, patience = 1
+  var page = copy start, mark = 0, patience = 1, used_lines = Set<Int>()
   loop {
     invariant is_trail(rules, start, trail) and page == page_after(start, trail, trail.size)
     invariant 0 <= mark <= trail.size and page == page_at(rules, start, trail.size)
@@ -263,13 +213,14 @@ fn walk(
     )
 
     if growing.loop_for(proof_only(rules), page) is some(found) {
-      return Stop { fate: :loops(found), floor: page.size }
+      return Verdict { fate: :loops(found), floor: page.size }
     }
 
-    if known.get(page) is some(fate) { return Stop { fate } }
-    rule = rules.winner(page) else return Stop { fate: :ends(Address { page }, 0) }
+    if known.get(page) is some(fate) { return Verdict { fate } }
+    rule = rules.winner(page) else return Verdict { fate: :ends(Address { page }, 0) }
     to = rule.target_for(page)
-    trail.push(Hop { from: page, to, line: rule.line, keeps_rest: rule.keeps_rest })
+    is_first_use = used_lines.add(rule.line)
+    trail.push(Hop { from: page, to, line: rule.line, keeps_rest: rule.keeps_rest, is_first_use })
     page = to.page
     prove page == page_at(rules, start, trail.size)
 
@@ -283,9 +234,9 @@ fn walk(
       }
 
       proof lap_is_loop(rules, start, Lap { first: mark, size: trail.size - mark }, found)
-      if not found.grows { return Stop { fate: :loops(Frozen.of(found)) } }
+      if not found.grows { return Verdict { fate: :loops(Frozen.of(found)) } }
       proof lap_stays_above(rules, start, Lap { first: mark, size: trail.size - mark })
-      return Stop { fate: :loops(Frozen.of(found)), floor: marked.size }
+      return Verdict { fate: :loops(Frozen.of(found)), floor: marked.size }
     }
 
     if trail.size - mark == patience {

@@ -8,6 +8,7 @@ import ./address { Page }
 import ./browser { Hops, is_endless, lasts, line_at, page_at }
 import ./chains { Lap, Loop, goes_around, is_fate, is_to_blame }
 import ./rules { Rules, matches, rule_for }
+import ./trails { keeps_rest_above, stays_above }
 import ./trips { Segments }
 
 part proofs/growth
@@ -15,20 +16,6 @@ part proofs/growth
 pub type GrowingLoops {
   deepest: Map<Text, Int>,  // The last position that any rule's `from` has each name in.
   pub readonly by_head: Map<Page, Frozen<Loop>> = Map(),
-}
-
-// Every hop from this page keeps the rest, forever, and no page has fewer segments than `floor`.
-pub spec fn stays_above(rules: Rules, page: [Text], floor: Int) -> Bool {
-  opaque
-  every hops: Hops {
-    if hops.count >= 0 {
-      keeps_rest_above(rules, page_at(rules, page, hops.count), floor)
-    }
-  }
-}
-
-pub spec fn keeps_rest_above(rules: Rules, page: [Text], floor: Int) -> Bool {
-  page.size >= floor and rule_for(rules, page) is some(rule) and rule.keeps_rest
 }
 
 pub spec fn GrowingLoops.are_from(self, rules: Rules) -> Bool {

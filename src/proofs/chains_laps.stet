@@ -156,46 +156,6 @@ proof fn lap_is_loop(rules: Rules, start: [Text], lap: Lap, found: Loop) {
   prove goes_around(rules, page, Lap { first: 0, size: lap.size }, found)
 }
 
-// A page that leads into a loop does the same lap, one hop later.
-proof fn blame_leads_back(rules: Rules, page: [Text], found: Loop) {
-  require is_to_blame(rules, step(rules, page), found)
-  claim is_to_blame(rules, page, found)
-
-  next = step(rules, page)
-  prove every lap: Lap {
-    if goes_around(rules, next, lap, found) { is_to_blame(rules, page, found) }
-  } by {
-    lap_leads_back(rules, page, lap, found)
-  }
-}
-
-proof fn lap_leads_back(rules: Rules, page: [Text], lap: Lap, found: Loop) {
-  require goes_around(rules, step(rules, page), lap, found)
-  claim goes_around(rules, page, Lap { first: lap.first + 1, size: lap.size }, found)
-
-  next = step(rules, page)
-  prove every at in lap.first..lap.first + lap.size {
-    line_at(rules, next, at) == line_at(rules, page, at + 1)
-  } by {
-    browser.hops_add_up(rules, page, 1, at)
-  }
-
-  prove every hops: Hops {
-    if hops.count > lap.first {
-      recurs(
-        rules,
-        page_at(rules, page, hops.count),
-        page_at(rules, page, hops.count + lap.size),
-        found.grows,
-      )
-    }
-  } by {
-    before = Hops { count: hops.count - 1 }
-    browser.hops_add_up(rules, page, 1, before.count)
-    browser.hops_add_up(rules, page, 1, before.count + lap.size)
-  }
-}
-
 // A lap that makes the page longer can't have a fixed target, since that would start it afresh.
 proof fn lap_keeps_rest(rules: Rules, start: [Text], lap: Lap, at: Int) {
   require closes(rules, start, lap), gets_longer(rules, start, lap), at >= lap.first
@@ -228,19 +188,5 @@ proof fn lap_stays_above(rules: Rules, start: [Text], lap: Lap) {
   } by {
     browser.hops_add_up(rules, start, last, hops.count)
     lap_keeps_rest(rules, start, lap, last + hops.count)
-  }
-}
-
-proof fn floor_leads_back(rules: Rules, page: [Text], floor: Int) {
-  require stays_above(rules, step(rules, page), floor), keeps_rest_above(rules, page, 0)
-  claim stays_above(rules, page, min(floor, page.size))
-
-  prove every hops: Hops {
-    if hops.count > 0 {
-      keeps_rest_above(rules, page_at(rules, page, hops.count), floor)
-    }
-  } by {
-    before = Hops { count: hops.count - 1 }
-    browser.hops_add_up(rules, page, 1, before.count)
   }
 }
