@@ -3,13 +3,11 @@ import ./address { Address, Page }
 import ./browser {
   Hops, Visit, ends_at, is_endless, landing, lasts, line_at, next_page, page_at, step,
 }
-import ./growth { GrowingLoops }
+import ./memo { Memo }
 import ./rules { Rules, matches, redirected, rule_for }
-import ./trails {
-  Hop, Verdict, is_trail, is_verdict, keeps_rest_above, page_after, stays_above, verdict_before,
-}
+import ./trails { Hop, Verdict, is_trail, is_verdict, keeps_rest_above, page_after, stays_above }
 
-part proofs/chains, proofs/chains_laps, proofs/chains_ending
+part proofs/chains_laps, proofs/chains_ending
 
 pub type Fate =
   // One redirect to `target` does what the chain's `hops` redirects did.
@@ -129,65 +127,36 @@ pub proof fn outcomes_are_sure(rules: Rules, outcomes: [Outcome]) {
   }
 }
 
-// A chain that merges with an earlier one is only followed to a page that was recorded.
+// Each chain is only followed until the memo of the earlier ones knows the rest.
 pub fn follow_all(rules: Rules, pages: [Page]) -> List<Outcome> {
   // **Following a chain always finishes,** though there's no limit on hops.
   claim terminates
   claim result.size == pages.size and every at, page in pages { result[at].page == page }
   claim are_true_outcomes(rules, result)
 
-  var outcomes = List<Outcome>(), known = Map<Page, Fate>(), growing = GrowingLoops.new(rules)
+  var outcomes = List<Outcome>(), memo = Memo.new(rules)
   for page in pages {
-    outcomes.push(Outcome { page, fate: follow(rules, page, edit known, edit growing) })
+    outcomes.push(Outcome { page, fate: follow(rules, page, edit memo) })
   }
 
   outcomes
 }
 
-// Walks the chain until its fate is plain, and then back, to record the fates of its pages. It
-// records only the first page that each rule redirects, since a loop that grows can pass very many
-// that no other chain will.
-fn follow(
-  rules: Rules,
-  start: Page,
-  edit known: Map<Page, Fate>,
-  edit growing: GrowingLoops,
-) -> Fate {
-  proved require are_fates(rules, known), growing.are_from(rules)
-  claim is_fate(rules, start, result) and are_fates(rules, known) and growing.are_from(rules)
+fn follow(rules: Rules, start: Page, edit memo: Memo) -> Fate {
+  proved require memo.is_from(rules)
+  claim is_fate(rules, start, result) and memo.is_from(rules)
 
   var trail = List<Hop>()
-  var verdict = walk(rules, start, known, growing, edit trail)
-  var due = trail.size
-  for at, hop in reverse trail {
-    invariant is_verdict(rules, page_after(start, trail, at), verdict)
-    invariant are_fates(rules, known) and growing.are_from(rules)
-
-    verdict = verdict_before(proof_only(rules), hop, verdict)
-    if hop.is_first_use { known[hop.from] = verdict.fate }
-
-    // To save memory, each head is at most half as far along as the one after it.
-    if verdict.fate is :loops(found) and verdict.floor == hop.from.size and at <= due {
-      growing.add(proof_only(rules), hop.from, found)
-      due = at / 2
-    }
-  }
-
-  verdict.fate
+  last = walk(rules, start, memo, edit trail)
+  memo.learn(proof_only(rules), proof_only(start), trail, last)
 }
 
 // Adds the hops from `start` to `trail`, and returns the verdict on the page where it stopped.
 //
 // There's no limit on hops. Loops are found by Brent's method, which compares each page with a mark
 // that moves up ever less often. The mark also moves to any page that's shorter than it.
-fn walk(
-  rules: Rules,
-  start: Page,
-  known: Map<Page, Fate>,
-  growing: GrowingLoops,
-  edit trail: List<Hop>,
-) -> Verdict {
-  proved require trail.is_empty() and are_fates(rules, known), growing.are_from(rules)
+fn walk(rules: Rules, start: Page, memo: Memo, edit trail: List<Hop>) -> Verdict {
+  proved require trail.is_empty() and memo.is_from(rules)
   claim is_trail(rules, start, trail)
   claim is_verdict(rules, page_after(start, trail, trail.size), result)
 
@@ -212,11 +181,7 @@ fn walk(
       patience - (trail.size - mark),
     )
 
-    if growing.loop_for(proof_only(rules), page) is some(found) {
-      return Verdict { fate: :loops(found), floor: page.size }
-    }
-
-    if known.get(page) is some(fate) { return Verdict { fate } }
+    if memo.recall(proof_only(rules), page) is some(verdict) { return verdict }
     rule = rules.winner(page) else return Verdict { fate: :ends(Address { page }, 0) }
     to = rule.target_for(page)
     is_first_use = used_lines.add(rule.line)

@@ -63,12 +63,12 @@ test "a chain may be far longer than the list of rules" {
   expect fate_of(lines, "/10/x") == :ends(at("/x"), 2047)
 }
 
-// Counts the fates that are kept in memory once this chain has been followed.
-fn remembered(lines: [Text], start: Str) -> Int {
+// Returns what's remembered once these chains have been followed.
+fn memo_after(lines: [Text], starts: [Text]) -> Memo {
   rules = rules_of(lines)
-  var known = Map<Page, Fate>(), growing = GrowingLoops.new(rules)
-  _ = follow(rules, at(start).page, edit known, edit growing)
-  known.size
+  var memo = Memo.new(rules)
+  for start in starts { _ = follow(rules, at(start).page, edit memo) }
+  memo
 }
 
 type Depth = Int where 1 <= it <= 40
@@ -82,18 +82,14 @@ test "a deep rule that's never met doesn't add to the fates that a chain keeps" 
   )
   path = "/z".repeat(depth)
   deep: Text = each("{path} /out", "{path}/* /out", "/out {path}")
-  expect remembered(lines + [deep], "/a/x") == remembered(lines, "/a/x")
+  expect memo_after(lines + [deep], ["/a/x"]).fates.size == memo_after(lines, ["/a/x"]).fates.size
 }
 
 // Counts the hops that are followed from the last of these addresses, after the others.
 fn hops_for_last(lines: [Text], starts: [Text]) -> Int {
-  rules = rules_of(lines)
-  var known = Map<Page, Fate>(), growing = GrowingLoops.new(rules), trail = List<Hop>()
-  for start in starts[..starts.size - 1] {
-    _ = follow(rules, at(start).page, edit known, edit growing)
-  }
-
-  _ = walk(rules, at(starts[starts.size - 1]).page, known, growing, edit trail)
+  memo = memo_after(lines, starts[..starts.size - 1])
+  var trail = List<Hop>()
+  _ = walk(rules_of(lines), at(starts[starts.size - 1]).page, memo, edit trail)
   trail.size
 }
 
@@ -144,10 +140,8 @@ test "a deep rule doesn't send each address in a growing loop as deep" (
 }
 
 test "a long walk keeps only a few heads" {
-  rules = rules_of(["/* /b/*", "y{"/b".repeat(500)} /out"])
-  var known = Map<Page, Fate>(), growing = GrowingLoops.new(rules)
-  _ = follow(rules, at("/x").page, edit known, edit growing)
-  expect growing.by_head.size <= 10
+  memo = memo_after(["/* /b/*", "y{"/b".repeat(500)} /out"], ["/x"])
+  expect memo.loops_by_head.size <= 10
 }
 
 test "an address has the same fate after others as it has alone" (

@@ -1,5 +1,5 @@
 // Why pages with the same head are caught in the same loop.
-part of growth
+part of memo
 
 spec fn are_deepest(rules: Rules, deepest: Map<Text, Int>) -> Bool {
   every pattern, _ in rules.by_pattern {
