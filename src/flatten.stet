@@ -73,7 +73,13 @@ fn old_pages(rules: Rules, others: [Page]) -> List<Page> {
   claim result.all_distinct(page => page)
 
   var pages = Set<Page>()
-  for pattern, _ in rules.by_pattern { pages.add(pattern.own_address()) }
+  for pattern, _ in rules.by_pattern {
+    // This makes the proof quicker.
+    invariant every page in pages { is_listed(rules, others, page) }
+
+    pages.add(pattern.own_address())
+  }
+
   pages.extend(others)
   pages.keys()
 }
